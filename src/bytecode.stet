@@ -1,0 +1,133 @@
+// The instruction set, and how a routine's instructions are written as bytes.
+//
+// An instruction is an opcode byte and then its operand, if it has one. Numbers are little-endian,
+// and a jump's operand is the offset of its target from the start of the routine.
+must not panic
+
+import ./operators { Binary, Unary }
+import ./piano { Action, Sensor }
+
+// `takes` and `leaves` count the values on top of the stack, before and after.
+pub table Shuffle | opcode: u8 | takes: u8 | leaves: u8 {
+  dup             | 0x10       | 1         | 2
+  drop            | 0x11       | 1         | 0
+  swap            | 0x12       | 2         | 2
+  over            | 0x13       | 2         | 3
+  rot             | 0x14       | 3         | 3
+}
+
+// Once it's decoded, a jump holds the index of an instruction, and not an offset.
+pub type Instruction =
+  | end
+  | jump(Size)
+  | jump_if_zero(Size)
+  | jump_unless_zero(Size)
+  | push(i32)
+  | load(Size)
+  | store(Size)
+  | shuffle(Shuffle)
+  | unary(Unary)
+  | binary(Binary)
+  | sense(Sensor)
+  | send(Action)
+
+// The variables that an operand byte can name.
+pub const variable_count = 256
+
+// Each `at` is the offset of an instruction.
+pub type Malformed =
+  | unknown_opcode(at: Size, opcode: u8)
+  | truncated(at: Size)
+  | jump_outside(at: Size, target: Size)
+  | jump_into_instruction(at: Size, target: Size)
+
+Malformed is Shown {
+  fn text(self) -> Text {
+    match self {
+      :unknown_opcode(at, opcode) => "byte {at} is 0x{opcode.hex(2)}, which isn't an opcode"
+      :truncated(at) => "the code is truncated in the instruction at byte {at}"
+      :jump_outside(at, target) => "the jump at byte {at} goes to byte {target}, past the end"
+      :jump_into_instruction(at, target) =>
+        "the jump at byte {at} goes to byte {target}, in the middle of an instruction"
+    }
+  }
+}
+
+// `offsets[i]` is where `instructions[i]` starts.
+pub data Decoded { instructions: List<Instruction>, offsets: List<Size> }
+  where offsets.size == instructions.size
+
+pub fn Instruction.target(self) -> Size? {
+  match self {
+    :jump(target) | :jump_if_zero(target) | :jump_unless_zero(target) => target
+    else => none
+  }
+}
+
+// Returns a jump that goes to `target` instead. Any other instruction comes back as it is.
+pub fn Instruction.with_target(self, target: Size) -> Instruction {
+  match self {
+    :jump(_) => :jump(target)
+    :jump_if_zero(_) => :jump_if_zero(target)
+    :jump_unless_zero(_) => :jump_unless_zero(target)
+    else => self
+  }
+}
+
+// What each byte means as an opcode, for the instructions that have no operand.
+const without_operand: List<Instruction?> = list_without_operand()
+
+fn list_without_operand() -> List<Instruction?> {
+  var meanings: List<Instruction?> = List.filled(256, none)
+  meanings[0x00] = :end
+  for shuffle in Shuffle.all { meanings[shuffle.opcode] = :shuffle(shuffle) }
+  for operator in Unary.all { meanings[operator.opcode] = :unary(operator) }
+  for operator in Binary.all { meanings[operator.opcode] = :binary(operator) }
+  for sensor in Sensor.all { meanings[sensor.opcode] = :sense(sensor) }
+  for action in Action.all { meanings[action.opcode] = :send(action) }
+  meanings
+}
+
+// Returns the instruction that starts at `at`, and its size. A jump still holds an offset.
+fn read_instruction(bytes: [u8], at: Size) -> (Instruction, Size) {
+  require at < bytes.size
+  claim if succeeds { at < at + result.1 <= bytes.size }
+
+  match bytes[at] {
+    0x01 => (:jump(word_operand(bytes, at)), 5)
+    0x02 => (:jump_if_zero(word_operand(bytes, at)), 5)
+    0x03 => (:jump_unless_zero(word_operand(bytes, at)), 5)
+    0x08 => (:push(i8.wrap(byte_operand(bytes, at))), 2)
+    0x09 => (:push(i32.wrap(word_operand(bytes, at))), 5)
+    0x0a => (:load(byte_operand(bytes, at)), 2)
+    0x0b => (:store(byte_operand(bytes, at)), 2)
+    opcode => (without_operand[opcode] else fail Malformed.unknown_opcode(at, opcode), 1)
+  }
+}
+
+fn byte_operand(bytes: [u8], at: Size) -> u8 { bytes.get(at + 1) else fail Malformed.truncated(at) }
+
+fn word_operand(bytes: [u8], at: Size) -> u32 {
+  bytes.le32(at + 1) else fail Malformed.truncated(at)
+}
+
+// Every byte has to be part of an instruction, even where no path leads.
+pub fn decode(bytes: [u8]) -> Decoded fails Malformed {
+  var instructions = List<Instruction>(), offsets = List<Size>(), at: Size = 0
+  while at < bytes.size {
+    (instruction, size) = read_instruction(bytes, at)
+    instructions.push(instruction)
+    offsets.push(at)
+    at += size
+  }
+
+  for i, edit instruction in instructions {
+    target = instruction.target() else continue
+    if target >= bytes.size { fail Malformed.jump_outside(offsets[i], target) }
+    index = offsets.partition_point(offset => offset < target)
+    if offsets.get(index) != target { fail Malformed.jump_into_instruction(offsets[i], target) }
+    instruction = instruction.with_target(index)
+  }
+
+  Decoded { instructions, offsets }
+}
