@@ -74,6 +74,21 @@ pub fn Instruction.with_target(self, target: Size) -> Instruction {
   }
 }
 
+pub fn Instruction.falls_through(self) -> Bool { self is not :end | :jump(_) }
+
+// Returns how many values the instruction takes from the stack, and how many it leaves there.
+pub fn Instruction.stack_effect(self) -> (Size, Size) {
+  match self {
+    :end | :jump(_) => (0, 0)
+    :jump_if_zero(_) | :jump_unless_zero(_) | :store(_) => (1, 0)
+    :push(_) | :load(_) | :sense(_) => (0, 1)
+    :shuffle(shuffle) => (shuffle.takes, shuffle.leaves)
+    :unary(_) => (1, 1)
+    :binary(_) => (2, 1)
+    :send(action) => (action.arity, 0)
+  }
+}
+
 // What each byte means as an opcode, for the instructions that have no operand.
 const without_operand: List<Instruction?> = list_without_operand()
 
