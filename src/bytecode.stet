@@ -16,6 +16,20 @@ pub table Shuffle | opcode: u8 | takes: u8 | leaves: u8 {
   rot             | 0x14       | 3         | 3
 }
 
+// The stack holds numbers when a routine is played, and expressions when it's decompiled.
+pub fn Shuffle.apply<T: Copy>(self, edit stack: List<T>) {
+  require stack.size >= @takes
+
+  top = stack.size - 1
+  match self {
+    :dup => stack.push(stack[top])
+    :drop => stack.pop()
+    :swap => stack.swap(top - 1, top)
+    :over => stack.push(stack[top - 1])
+    :rot => stack.push(stack.remove(top - 2))
+  }
+}
+
 // Once it's decoded, a jump holds the index of an instruction, and not an offset.
 pub type Instruction =
   | end
