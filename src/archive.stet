@@ -1,0 +1,55 @@
+// An archive is the four bytes ROLL, the number of routines, and then each routine's size and
+// code. The number and the sizes are 32 bits wide, and little-endian.
+must not panic
+
+const magic = "ROLL"
+
+// Routines are numbered from 1.
+pub type Damaged = not_an_archive | truncated(routine: Int) | trailing_bytes(at: Size)
+
+Damaged is Shown {
+  fn text(self) -> Text {
+    match self {
+      :not_an_archive => "this isn't an archive of rolls"
+      :truncated(routine) => "the archive is truncated in routine {routine}"
+      :trailing_bytes(at) => "there's more data after the last routine, at byte {at}"
+    }
+  }
+}
+
+pub fn has_magic(bytes: [u8]) -> Bool { bytes.starts_with(magic) }
+
+// Returns each routine's code.
+pub fn unpack(bytes: [u8]) -> List<[u8]> fails Damaged {
+  if not has_magic(bytes) { fail :not_an_archive }
+  count = bytes.le32(4) else fail :not_an_archive
+  var routines = List<[u8]>(), at: Size = 8
+  for number in 1..=Int(count) {
+    size = bytes.le32(at) else fail :truncated(number)
+    code = bytes.slice(at + 4, at + 4 + size) else fail :truncated(number)
+    routines.push(code)
+    at += 4 + size
+  }
+
+  if at < bytes.size { fail :trailing_bytes(at) }
+  routines
+}
+
+pub data TooLarge {}
+
+TooLarge is Shown {
+  fn text(self) -> Text {
+    "an archive has no room for 2^32 routines, or for one of 4 GiB"
+  }
+}
+
+pub fn pack(routines: [List<u8>]) -> List<u8> fails TooLarge {
+  var bytes = copy magic.bytes
+  bytes.put_le32(u32.of(routines.size) else fail TooLarge {})
+  for code in routines {
+    bytes.put_le32(u32.of(code.size) else fail TooLarge {})
+    bytes.extend(code)
+  }
+
+  bytes
+}
