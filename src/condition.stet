@@ -1,0 +1,57 @@
+// What a branch tests. A condition can always be negated without writing `not`.
+import ./expression { Expression }
+import ./operators { Binary }
+
+pub table Relation | operator: Binary {
+  equal            | :eq
+  unequal          | :ne
+  less             | :lt
+  at_most          | :le
+  greater          | :gt
+  at_least         | :ge
+}
+
+fn Relation.opposite(self) -> Relation {
+  claim every left: i32 {
+    every right: i32 {
+      result.operator.apply(left, right) == 1 - @operator.apply(left, right)
+    }
+  }
+
+  match self {
+    :equal => :unequal
+    :unequal => :equal
+    :less => :at_least
+    :at_most => :greater
+    :greater => :at_most
+    :at_least => :less
+  }
+}
+
+pub type Condition = compare(Relation, Expression, Expression)
+
+// Returns the condition that `value` isn't zero.
+pub fn is_nonzero(value: Expression) -> Condition {
+  if value is :unary(:is_zero, operand) { return is_nonzero(operand).negated() }
+  if value is :binary(operator, left, right) {
+    if Relation.all.first_where(relation => relation.operator == operator) is some(relation) {
+      return :compare(relation, left, right)
+    }
+  }
+
+  :compare(:unequal, value, :number(0))
+}
+
+pub fn Condition.negated(self) -> Condition {
+  match self {
+    :compare(relation, left, right) => :compare(relation.opposite(), left, right)
+  }
+}
+
+Condition is Shown {
+  fn text(self) -> Text {
+    match self {
+      :compare(relation, left, right) => "{Expression.binary(relation.operator, left, right)}"
+    }
+  }
+}
