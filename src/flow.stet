@@ -1,0 +1,13 @@
+// A routine as a graph of blocks, each with its statements. Block 0 is the entry. The last block
+// is the finish, which is empty, and which every `end` jumps to.
+import ./condition { Condition }
+import ./trace { Statement }
+
+pub type Exit = finish | jump(Size) | branch(Condition, if_true: Size, if_false: Size)
+
+// `offset` is where the block starts in the bytecode.
+pub data Block { offset: Size, statements: List<Statement>, exit: Exit }
+
+pub data Flow { blocks: List<Block> }
+
+pub fn Flow.finish(self) -> Size { @blocks.size - 1 }

@@ -1,0 +1,147 @@
+// Runs each block over a symbolic stack, to find what it computes.
+//
+// Between blocks, the value at depth n lives in slot n. Every path agrees about the depth, so they
+// all agree about the slots.
+import ./blocks { Span, Split }
+import ./bytecode { Instruction }
+import ./condition
+import ./flow { Block, Exit, Flow }
+import ./routine { Routine }
+import ./trace { Step, Value }
+
+// `top` has just the values that the block has touched. The `untouched` ones below it stay in
+// their slots, so a deep stack costs a block nothing.
+type Stack { untouched: Size, top: List<Value> = [], trace: List<Step> = [] }
+
+fn Stack.record(edit self, step: Step) -> ignorable Value {
+  @trace.push(step)
+  @trace.size - 1
+}
+
+fn Stack.push(edit self, step: Step) {
+  value = @record(step)
+  @top.push(value)
+}
+
+fn Stack.pop(edit self) -> Value { @top.pop() else panic("operands are touched first") }
+
+fn Stack.touch(edit self, count: Size) {
+  while @top.size < count {
+    @untouched -= 1
+    value = @record(:read(:slot(@untouched)))
+    @top.insert(0, value)
+  }
+}
+
+fn Stack.run(edit self, instruction: Instruction) {
+  @touch(instruction.stack_effect().0)
+  match instruction {
+    :end | :jump(_) | :jump_if_zero(_) | :jump_unless_zero(_) => {}  // `leave` handles these.
+    :push(number) => @push(:number(number))
+    :load(variable) => @push(:read(:variable(variable)))
+    :sense(sensor) => @push(:sense(sensor))
+    :shuffle(shuffle) => shuffle.apply(edit @top)
+    :store(variable) => {
+      value = @pop()
+      @record(:assign(:variable(variable), value))
+
+      // After `dup store`, the variable is the best name for the copy.
+      if @top.last() == value {
+        _ = @pop()
+        @push(:read(:variable(variable)))
+      }
+    }
+    :unary(operator) => {
+      operand = @pop()
+      @push(:unary(operator, operand))
+    }
+    :binary(operator) => {
+      right = @pop()
+      left = @pop()
+      @push(:binary(operator, left, right))
+    }
+    :send(action) => {
+      second: Value? = if action.arity == 2 { @pop() } else { none }
+      first = @pop()
+      @record(:send(action, first, second))
+    }
+  }
+}
+
+// Puts the touched values in their slots, and returns the slot that each went to. If one
+// assignment spoils a later one's value, as in a swap, the trace names that value first.
+fn Stack.save(edit self) -> Map<Value, Size> {
+  var saved = Map<Value, Size>()
+  for height, value in @top {
+    slot = @untouched + height
+    if @trace[value] == :read(:slot(slot)) { continue }
+    @trace.push(:assign(:slot(slot), value))
+    saved[value] = slot
+  }
+
+  saved
+}
+
+// A counter that's kept on the stack is usually tested just as it's saved. Rewriting the test to
+// read the slot spares the counter a second name. This only looks `levels` operators deep.
+fn Stack.through_slots(edit self, value: Value, saved: Map<Value, Size>, levels: Int) -> Value {
+  if saved.get(value) is some(slot) { return @record(:read(:slot(slot))) }
+  if levels == 0 { return value }
+  step = @trace[value]
+  rewritten: Step = match step {
+    :unary(operator, operand) => :unary(operator, @through_slots(operand, saved, levels - 1))
+    :binary(operator, left, right) => {
+      new_left = @through_slots(left, saved, levels - 1)
+      :binary(operator, new_left, @through_slots(right, saved, levels - 1))
+    }
+    else => step
+  }
+
+  if rewritten == step { value } else { @record(rewritten) }
+}
+
+// Ends the block, whose last instruction is `last`.
+fn Stack.leave(edit self, last: Instruction) {
+  match last {
+    :end => {}
+    :jump_if_zero(_) | :jump_unless_zero(_) => {
+      tested = @pop()
+      saved = @save()
+      rewritten = @through_slots(tested, saved, 2)
+      @record(:test(rewritten))
+    }
+    else => _ = @save()
+  }
+}
+
+fn lift_block(routine: Routine, split: Split, span: Span, edit temporaries: Size) -> Block {
+  var stack = Stack { untouched: routine.depths[span.first] else panic("a block is reachable") }
+  for instruction in routine.instructions[span.first..span.end] { stack.run(instruction) }
+  last = routine.instructions[span.end - 1]
+  stack.leave(last)
+
+  written = trace.write(stack.trace, edit temporaries)
+  exit: Exit = match (last, written.tested.map(value => condition.is_nonzero(value))) {
+    (:end, _) => :jump(split.spans.size)
+    (:jump(target), _) => :jump(split.starting_at(target))
+    (:jump_if_zero(target), some(is_nonzero)) =>
+      :branch(is_nonzero, split.starting_at(span.end), split.starting_at(target))
+    (:jump_unless_zero(target), some(is_nonzero)) =>
+      :branch(is_nonzero.negated(), split.starting_at(span.end), split.starting_at(target))
+    else => :jump(split.starting_at(span.end))
+  }
+
+  Block { offset: routine.offsets[span.first], statements: written.statements, exit }
+}
+
+pub fn lift(routine: Routine) -> Flow {
+  split = blocks.split(routine)
+  var lifted = List<Block>(), temporaries: Size = 0
+  for span in split.spans {
+    lifted.push(lift_block(routine, split, span, edit temporaries))
+  }
+
+  // The finish never gets a label, so its offset isn't used.
+  lifted.push(Block { offset: 0, statements: [], exit: :finish })
+  Flow { blocks: lifted }
+}
