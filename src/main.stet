@@ -6,6 +6,7 @@ import system
 import ./archive
 import ./assembler
 import ./bytecode
+import ./decompiler
 import ./encoder
 import ./machine
 import ./routine { Routine }
@@ -15,6 +16,7 @@ import ./routine { Routine }
 data Options { command: Command }
 
 type Command =
+  | decompile(file: cli.FileOrDash)      // print an archive as pseudocode
   | play(file: cli.FileOrDash, Playing)  // list the commands that an archive sends the piano
   | assemble(file: cli.FileOrDash)       // make an archive from assembly text
 
@@ -49,6 +51,13 @@ fn for_each_routine(input: [u8], handle: fn(edit Outcome, Int, Routine)) -> Outc
   outcome
 }
 
+fn decompile(input: [u8]) -> Outcome {
+  for_each_routine(input, (edit outcome, number, verified) => {
+    if not outcome.output.is_empty() { outcome.output.push('\n') }
+    outcome.output.extend(decompiler.decompile(verified, number))
+  })
+}
+
 fn Outcome.play(edit self, number: Int, instructions: [bytecode.Instruction], playing: Playing) {
   performance = machine.play(instructions, playing.pianist, machine.Limits { steps: playing.steps })
   @output.extend("routine {number}\n")
@@ -71,6 +80,7 @@ fn read(file: cli.FileOrDash) -> List<u8> { io.reader_or_stdin(file.path()).read
 
 fn run(command: Command) -> Outcome {
   match command {
+    :decompile(file) => decompile(read(file))
     :play(file, playing) => play(read(file), playing)
     :assemble(file) => assemble(read(file))
   }
