@@ -1,0 +1,238 @@
+// Reads pseudocode text back into instructions, so that it can be played. It shares no table or
+// tree with the code that writes pseudocode, so playing both is a fair test of the decompiler.
+import scan
+import ./builder { Builder }
+import ./bytecode { Instruction }
+import ./operators { Binary }
+import ./piano { Action, Sensor }
+
+pub data Recompiled { number: Int, instructions: List<Instruction> }
+
+const word_bytes = ascii_set_where(c => c is 'a'..='z' | '0'..='9' | '_')
+
+// A higher power binds more tightly. Each symbol comes before any that's a prefix of it.
+const infixes: List<(Text, Binary, Int)> = [
+  ("<<", :shl, 2),
+  (">>", :shr, 2),
+  ("&", :bit_and, 2),
+  ("|", :bit_or, 2),
+  ("^", :bit_xor, 2),
+  ("==", :eq, 1),
+  ("!=", :ne, 1),
+  ("<=", :le, 1),
+  (">=", :ge, 1),
+  ("<", :lt, 1),
+  (">", :gt, 1),
+  ("+", :add, 3),
+  ("-", :sub, 3),
+  ("*", :mul, 4),
+  ("/", :div, 4),
+  ("%", :rem, 4),
+]
+
+// The labels that `continue` and `break` go to.
+data Loop { again: Size, out: Size }
+
+type Compiler { input: scan.Scanner, code: Builder = Builder(), variables: Map<Text, Size> = Map() }
+
+pub fn recompile(text: Str) -> List<Recompiled> fails scan.ParseError {
+  var input = scan.new(text, scan.Comments { line: "#" }), routines = List<Recompiled>()
+  while input.skip_to_token() is not none {
+    start = input.offset()
+    if not input.eat_keyword("routine", word_bytes) { fail input.error("expected `routine`") }
+    number = input.eat_word(word_bytes).to_int() else fail input.error("expected a number")
+    var compiler = Compiler { input }
+    instructions = compiler.routine() catch e {
+      fail match e {
+        scan.ParseError(mistake) => mistake
+        builder.BadLabel(problem) => input.error_at(start, "in this routine, {problem}")
+        TooDeep(_) => compiler.input.error("this is nested too deeply")
+      }
+    }
+
+    routines.push(Recompiled { number, instructions })
+    input = compiler.input
+  }
+
+  routines
+}
+
+fn Compiler.routine(edit self) -> List<Instruction> {
+  @block(none)
+  @code.add(:end)
+  @code.finish()
+}
+
+fn Compiler.block(edit self, innermost: Loop?) {
+  max_depth 256  // This is far deeper than the decompiler nests.
+
+  @input.expect_token("\{")
+  while not @input.eat_token("}") { @statement(innermost) }
+}
+
+fn Compiler.statement(edit self, innermost: Loop?) {
+  word = @input.eat_word(word_bytes)
+  match word {
+    "" => fail @mistake(word, "expected a statement")
+    "if" => @choice(innermost)
+    "loop" | "while" | "do" => @repetition(word)
+    "return" => @code.add(:end)
+    "break" | "continue" => {
+      labels = innermost else fail @mistake(word, "this isn't in a loop")
+      @code.add(:jump(if word == "break" { labels.out } else { labels.again }))
+    }
+    "goto" => {
+      label = @code.label_named(@input.eat_word(word_bytes))
+      @code.add(:jump(label))
+    }
+    else => if @input.eat(":") {
+      @code.place_named(word)
+    } else if Action.from_name(word) is some(action) {
+      @call(:send(action))
+    } else {
+      variable = @variable(word) else fail @mistake(word, "expected a statement")
+      @input.expect_token("=")
+      @expression()
+      @code.add(:store(variable))
+    }
+  }
+}
+
+fn Compiler.choice(edit self, innermost: Loop?) {
+  after = @code.new_label()
+  loop {
+    next_arm = @code.new_label()
+    @expression()
+    @code.add(:jump_if_zero(next_arm))
+    @block(innermost)
+    has_else = @input.eat_keyword("else", word_bytes)
+    if has_else { @code.add(:jump(after)) }
+    @code.place(next_arm)
+    if has_else and @input.eat_keyword("if", word_bytes) { continue }
+    if has_else { @block(innermost) }
+    break
+  }
+
+  @code.place(after)
+}
+
+fn Compiler.repetition(edit self, keyword: Str) {
+  top = @code.new_label()
+  labels = Loop { again: @code.new_label(), out: @code.new_label() }
+  @code.place(top)
+  if keyword == "while" { @leave_unless_true(labels) }
+  @block(labels)
+  @code.place(labels.again)
+  if keyword == "do" {
+    if not @input.eat_keyword("while", word_bytes) { fail @input.error("expected `while`") }
+    @leave_unless_true(labels)
+  }
+
+  @code.add(:jump(top))
+  @code.place(labels.out)
+}
+
+fn Compiler.leave_unless_true(edit self, labels: Loop) {
+  @expression()
+  @code.add(:jump_if_zero(labels.out))
+}
+
+fn Compiler.expression(edit self) {
+  @conjunction()
+  done = @code.new_label()
+  while @input.eat_keyword("or", word_bytes) {
+    @short_circuit(:jump_unless_zero(done))
+    @conjunction()
+  }
+
+  @code.place(done)
+}
+
+fn Compiler.conjunction(edit self) {
+  @arithmetic(1)
+  done = @code.new_label()
+  while @input.eat_keyword("and", word_bytes) {
+    @short_circuit(:jump_if_zero(done))
+    @arithmetic(1)
+  }
+
+  @code.place(done)
+}
+
+// Keeps the value if the jump is taken, and drops it otherwise.
+fn Compiler.short_circuit(edit self, jump: Instruction) {
+  @code.add(:shuffle(:dup))
+  @code.add(jump)
+  @code.add(:shuffle(:drop))
+}
+
+fn Compiler.arithmetic(edit self, least_power: Int) {
+  @operand()
+  while @input.skip_to_token() is not none {
+    (symbol, operator, power) =
+      infixes.first_where(infix => @input.rest.starts_with(infix.0)) else return
+    if power < least_power { return }
+    @input.expect_token(symbol)
+    @arithmetic(power + 1)
+    @code.add(:binary(operator))
+  }
+}
+
+fn Compiler.operand(edit self) {
+  max_depth 256
+
+  if @input.eat_token("(") {
+    @expression()
+    return @input.expect_token(")")
+  }
+
+  is_negative = @input.eat_token("-")
+  if is_negative and not (@input.peek_byte() is some('0'..='9')) {
+    @operand()
+    return @code.add(:unary(:negate))
+  }
+
+  word = @input.eat_word(word_bytes)
+  instruction: Instruction = if word.to_int() is some(size) {
+    value = i32.of(if is_negative { -size } else { size })
+    :push(value else fail @mistake(word, "this doesn't fit in 32 bits"))
+  } else if function_named(word) is some(function) {
+    return @call(function)
+  } else {
+    :load(@variable(word) else fail @mistake(word, "expected a value"))
+  }
+
+  @code.add(instruction)
+}
+
+fn function_named(name: Str) -> Instruction? {
+  match name {
+    "abs" => :unary(:abs)
+    "is_zero" => :unary(:is_zero)
+    "min" => :binary(:min)
+    "max" => :binary(:max)
+    else => :sense(try Sensor.from_name(name))
+  }
+}
+
+fn Compiler.call(edit self, function: Instruction) {
+  @input.expect_token("(")
+  for index in 0..function.stack_effect().0 {
+    if index > 0 { @input.expect_token(",") }
+    @expression()
+  }
+
+  @input.expect_token(")")
+  @code.add(function)
+}
+
+// Variables, slots and temporaries all become variables, so there may be more than 256.
+fn Compiler.variable(edit self, name: Str) -> Size? {
+  if not (name.get(0) is some('v' | 's' | 't')) or name[1..].to_u64() is none { return none }
+  @variables.get_or_insert(name, @variables.size)
+}
+
+// Points at the word that was just read.
+fn Compiler.mistake(self, word: Str, message: Str) -> scan.ParseError {
+  @input.error_at(@input.offset() - word.size, message)
+}

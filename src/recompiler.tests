@@ -1,0 +1,45 @@
+import ./machine
+
+fn heard(body: Str) -> Text {
+  instructions = recompile("routine 1 \{ {body} }")[0].instructions
+  performance = machine.play(instructions, 1, machine.Limits { steps: 1000 })
+  expect performance.has_ended
+  performance.commands.map(command => "{command}").join(" ")
+}
+
+test "operators bind as usual" {
+  expect heard(`fade(10 - 3 - 2 * 2, (1 << 4) >= 16) soft(-2147483648) soft(-(-7) % 4)`)
+    == "fade(3, 1) soft(-2147483648) soft(3)"
+  expect heard(`accent(1 or 0 and 0, (1 or 0) and 0) soft(min(abs(-70), loudness()))`)
+    == "accent(1, 0) soft(64)"
+}
+
+test "variables, slots and temporaries are apart" {
+  expect heard(`v1 = 1 s1 = 2 t1 = 3 soft(v1 * 100 + s1 * 10 + t1 + v2)`) == "soft(123)"
+}
+
+test "conditionals and loops" {
+  choice = `if v0 == 0 { soft(0) } else if v0 == 1 { wait(1) } else { tempo(2) }`
+  expect heard("while v0 < 3 \{ {choice} v0 = v0 + 1 }") == "soft(0) wait(1) tempo(2)"
+  expect heard(`do { v0 = v0 + 1 if v0 >= 2 { continue } soft(v0) } while v0 < 3`) == "soft(1)"
+  expect heard(`loop { loop { break } soft(1) break } soft(2) return soft(3)`) == "soft(1) soft(2)"
+}
+
+test "a goto may enter a loop" {
+  expect heard(`goto b while v0 < 2 { soft(v0) b: v0 = v0 + 1 }`) == "soft(1)"
+}
+
+fn mistake_in(body: Str) -> Text {
+  _ = recompile("routine 1 \{\n{body}}") catch e { return "{e.line}:{e.column}: {e.message}" }
+  "none"
+}
+
+test "a mistake is reported where it is" {
+  expect mistake_in("hum(1)") == "2:1: expected a statement"
+  expect mistake_in("soft(x)") == "2:6: expected a value"
+  expect mistake_in("soft(2147483648)") == "2:6: this doesn't fit in 32 bits"
+  expect mistake_in("break") == "2:1: this isn't in a loop"
+  expect mistake_in("goto a") == "1:1: in this routine, no instruction has the label a"
+  expect mistake_in("soft({"(".repeat(1000)}").ends_with("this is nested too deeply")
+  expect mistake_in("loop \{".repeat(1000)).ends_with("this is nested too deeply")
+}
