@@ -8,6 +8,7 @@ import ./assembler
 import ./bytecode
 import ./decompiler
 import ./encoder
+import ./generator
 import ./machine
 import ./routine { Routine }
 
@@ -19,14 +20,25 @@ type Command =
   | decompile(file: cli.FileOrDash)      // print an archive as pseudocode
   | play(file: cli.FileOrDash, Playing)  // list the commands that an archive sends the piano
   | assemble(file: cli.FileOrDash)       // make an archive from assembly text
+  | generate(Generating)                 // make up an archive
 
 data Playing {
   pianist: u32 = 1,        // a seed for how the hand lever is moved
   steps: u32 = 1_000_000,  // stop a routine after this many instructions
 }
 
+data Generating {
+  routines: u32 = 10,
+  size: u32 = 100,  // the fewest instructions in each routine
+  seed: u32 = 1,
+}
+
 Options is cli.Cli { command as "COMMAND" }
 Playing is cli.Cli { pianist as "--pianist N", steps as "--steps N" }
+
+Generating is cli.Cli {
+  routines as "--routines N", size as "--size N", seed as "--seed N"
+}
 
 // `has_problems` means that some routine was reported, though the others were handled.
 data Outcome { output: List<u8> = [], has_problems: Bool = false }
@@ -76,6 +88,15 @@ fn assemble(input: [u8]) -> Outcome {
   Outcome { output: archive.pack(assembler.assemble(text).map(code => encoder.encode(code))) }
 }
 
+fn generate(generating: Generating) -> Outcome {
+  routines = List.filled_by(generating.routines, index => {
+    may_tangle = index % 4 == 3
+    encoder.encode(generator.routine(generating.seed, index, generating.size, may_tangle))
+  })
+
+  Outcome { output: archive.pack(routines) }
+}
+
 fn read(file: cli.FileOrDash) -> List<u8> { io.reader_or_stdin(file.path()).read_all() }
 
 fn run(command: Command) -> Outcome {
@@ -83,6 +104,7 @@ fn run(command: Command) -> Outcome {
     :decompile(file) => decompile(read(file))
     :play(file, playing) => play(read(file), playing)
     :assemble(file) => assemble(read(file))
+    :generate(generating) => generate(generating)
   }
 }
 

@@ -22,6 +22,10 @@ echo 'routine push 90 swell end' | "$PROGRAM" assemble - > rolls
 expect_exit 0 "$PROGRAM" play rolls
 expect_text out 'swell(90)'
 
+"$PROGRAM" generate --routines 7 > generated
+expect_exit 0 "$PROGRAM" decompile generated
+expect_text out 'routine 7 {'
+
 expect_exit 2 "$PROGRAM" play missing
 expect_text err 'no such file or folder'
 
