@@ -6,10 +6,12 @@ import system
 import ./archive
 import ./assembler
 import ./bytecode
+import ./comparison
 import ./decompiler
 import ./encoder
 import ./generator
 import ./machine
+import ./recompiler
 import ./routine { Routine }
 
 // Turns a player piano's bytecode into pseudocode. Results go to standard output, and a FILE
@@ -17,10 +19,11 @@ import ./routine { Routine }
 data Options { command: Command }
 
 type Command =
-  | decompile(file: cli.FileOrDash)      // print an archive as pseudocode
-  | play(file: cli.FileOrDash, Playing)  // list the commands that an archive sends the piano
-  | assemble(file: cli.FileOrDash)       // make an archive from assembly text
-  | generate(Generating)                 // make up an archive
+  | decompile(file: cli.FileOrDash)       // print an archive as pseudocode
+  | play(file: cli.FileOrDash, Playing)   // list the commands that an archive or pseudocode sends
+  | check(file: cli.FileOrDash, Playing)  // play an archive and its pseudocode, and compare them
+  | assemble(file: cli.FileOrDash)        // make an archive from assembly text
+  | generate(Generating)                  // make up an archive
 
 data Playing {
   pianist: u32 = 1,        // a seed for how the hand lever is moved
@@ -78,15 +81,49 @@ fn Outcome.play(edit self, number: Int, instructions: [bytecode.Instruction], pl
 }
 
 fn play(input: [u8], playing: Playing) -> Outcome {
-  for_each_routine(input, (edit outcome, number, verified) => {
-    outcome.play(number, verified.instructions, playing)
+  if archive.has_magic(input) {
+    return for_each_routine(input, (edit outcome, number, verified) => {
+      outcome.play(number, verified.instructions, playing)
+    })
+  }
+
+  var outcome = Outcome {}
+  for recompiled in recompiler.recompile(as_text(input)) {
+    outcome.play(recompiled.number, recompiled.instructions, playing)
+  }
+
+  outcome
+}
+
+fn check(input: [u8], playing: Playing) -> Outcome {
+  var ended = 0, stopped = 0
+  var checked = for_each_routine(input, (edit outcome, number, verified) => {
+    recovered = recompiler.recompile(decompiler.decompile(verified, number)) catch mistake {
+      panic("the decompiler wrote pseudocode that can't be read: {mistake}")
+    }
+
+    original = verified.instructions
+    match comparison.compare(original, recovered[0].instructions, playing.pianist, playing.steps) {
+      :same => ended += 1
+      :same_so_far => stopped += 1
+      :different => outcome.report(number, "the pseudocode sends different commands")
+    }
   })
+
+  checked.output.extend("the same to the end: {ended}\n")
+  if stopped > 0 {
+    checked.output.extend("the same for {playing.steps} steps: {stopped}\n")
+  }
+
+  checked
 }
 
 fn assemble(input: [u8]) -> Outcome {
-  text = input.utf8() else fail error.other("the text isn't UTF-8")
-  Outcome { output: archive.pack(assembler.assemble(text).map(code => encoder.encode(code))) }
+  routines = assembler.assemble(as_text(input))
+  Outcome { output: archive.pack(routines.map(instructions => encoder.encode(instructions))) }
 }
+
+fn as_text(input: [u8]) -> Str { input.utf8() else fail error.other("this isn't UTF-8 text") }
 
 fn generate(generating: Generating) -> Outcome {
   routines = List.filled_by(generating.routines, index => {
@@ -103,6 +140,7 @@ fn run(command: Command) -> Outcome {
   match command {
     :decompile(file) => decompile(read(file))
     :play(file, playing) => play(read(file), playing)
+    :check(file, playing) => check(read(file), playing)
     :assemble(file) => assemble(read(file))
     :generate(generating) => generate(generating)
   }

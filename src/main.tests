@@ -26,6 +26,22 @@ test "play lists each routine's commands" with scenarios {
   })
 }
 
+test "pseudocode plays as its archive does" with scenarios {
+  with_rolls("routine a: lever dup wait push 30 gt jump_unless_zero a end", () => {
+    pseudocode = run_command("decompile rolls").stdout
+    played = run_command("play rolls --pianist 3")
+    expect run_command("play - --pianist 3", input: pseudocode) == played
+    expect played.exit_code == 0 and played != run_command("play rolls --pianist 4")
+  })
+}
+
+test "check counts the routines that end apart from those that were stopped" with scenarios {
+  with_rolls("routine beat soft end routine end routine a: beat soft jump a", () => {
+    expect run_command("check rolls --steps 50")
+      == CommandResult { stdout: "the same to the end: 2\nthe same for 50 steps: 1\n" }
+  })
+}
+
 test "play says when it stops a routine that hasn't ended" with scenarios {
   with_rolls("routine a: push 1 wait jump a", () => {
     expect run_command("play rolls --steps 5") == CommandResult {
