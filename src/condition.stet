@@ -28,7 +28,10 @@ fn Relation.opposite(self) -> Relation {
   }
 }
 
-pub type Condition = compare(Relation, Expression, Expression)
+pub type Condition =
+  | compare(Relation, Expression, Expression)
+  | both(Condition, Condition)
+  | either(Condition, Condition)
 
 // Returns the condition that `value` isn't zero.
 pub fn is_nonzero(value: Expression) -> Condition {
@@ -45,6 +48,16 @@ pub fn is_nonzero(value: Expression) -> Condition {
 pub fn Condition.negated(self) -> Condition {
   match self {
     :compare(relation, left, right) => :compare(relation.opposite(), left, right)
+    :both(left, right) => :either(left.negated(), right.negated())
+    :either(left, right) => :both(left.negated(), right.negated())
+  }
+}
+
+pub fn Condition.count_comparisons(self) -> Int {
+  match self {
+    :compare(_, _, _) => 1
+    :both(left, right) | :either(left, right) =>
+      left.count_comparisons() + right.count_comparisons()
   }
 }
 
@@ -52,6 +65,16 @@ Condition is Shown {
   fn text(self) -> Text {
     match self {
       :compare(relation, left, right) => "{Expression.binary(relation.operator, left, right)}"
+      :both(left, right) => "{left.inside(self)} and {right.inside(self)}"
+      :either(left, right) => "{left.inside(self)} or {right.inside(self)}"
     }
+  }
+}
+
+// `and` and `or` are never mixed without parentheses.
+fn Condition.inside(self, outer: Condition) -> Text {
+  match (self, outer) {
+    (:both(_, _), :either(_, _)) | (:either(_, _), :both(_, _)) => "({self})"
+    else => "{self}"
   }
 }

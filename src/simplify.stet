@@ -1,0 +1,101 @@
+// Removes the blocks that only exist because bytecode has no way to say what was meant: those that
+// just jump, and those that test the second half of an `and` or an `or`. They stay in the list, but
+// no path leads to them.
+import ./condition { Condition }
+import ./flow { Block, Exit, Flow }
+
+// A longer condition stays as separate branches, which keeps every recursion over one shallow.
+const max_comparisons = 32
+
+pub fn simplify(edit flow: Flow) {
+  skip_empty_blocks(edit flow)
+  join_conditions(edit flow)
+}
+
+// `next[b]` is a block that a jump to b can go to instead, or b itself.
+type Shortcuts { next: List<Size> }
+
+fn Shortcuts.follow(edit self, from: Size) -> Size {
+  var block = from
+  while @next[block] != block {
+    @next[block] = @next[@next[block]]  // This halves the path for later searches.
+    block = @next[block]
+  }
+
+  block
+}
+
+fn Shortcuts.redirect(edit self, edit exit: Exit) {
+  match edit exit {
+    :finish => {}
+    :jump(target) => target = @follow(target)
+    :branch(_, if_true, if_false) => {
+      if_true = @follow(if_true)
+      if_false = @follow(if_false)
+    }
+  }
+
+  // Testing a condition has no effect, so there's no need to if both ways are the same.
+  if exit is :branch(_, if_true, if_false) and if_true == if_false { exit = :jump(if_true) }
+}
+
+fn skip_empty_blocks(edit flow: Flow) {
+  var shortcuts = Shortcuts { next: List.filled_by(flow.blocks.size, block => Size(block)) }
+  for index in flow.graph().postorder([0]) {
+    edit block = flow.blocks[index]
+    shortcuts.redirect(edit block.exit)
+
+    // In a cycle of empty blocks, the last one ends up jumping to itself, and so it stays.
+    if block.statements.is_empty() and block.exit is :jump(target) {
+      shortcuts.next[index] = target
+    }
+  }
+
+  // The targets of backward jumps hadn't been seen the first time.
+  for edit block in flow.blocks { shortcuts.redirect(edit block.exit) }
+}
+
+// A branch, with the condition under which it goes to `to`.
+data Fork { condition: Condition, to: Size, otherwise: Size }
+
+fn fork_to(exit: Exit, to: Size) -> Fork? {
+  :branch(condition, if_true, if_false) = exit else return none
+  if if_true == to { return Fork { condition, to, otherwise: if_false } }
+  if if_false == to {
+    return Fork { condition: condition.negated(), to, otherwise: if_true }
+  }
+
+  none
+}
+
+// If `inner` does nothing but branch, and one of its ways is where `outer` goes when it doesn't go
+// to `inner`, returns one branch that does the work of both.
+fn join(blocks: [Block], outer: Size, inner: Size) -> Fork? {
+  if inner == outer or not blocks[inner].statements.is_empty() { return none }
+  first = try fork_to(blocks[outer].exit, inner)
+  second = try fork_to(blocks[inner].exit, first.otherwise)
+  condition = Condition.both(first.condition, second.condition.negated())
+  if condition.count_comparisons() > max_comparisons { return none }
+  Fork { condition, to: second.otherwise, otherwise: first.otherwise }
+}
+
+fn join_conditions(edit flow: Flow) {
+  order = flow.graph().postorder([0])
+  var entries = List.filled(flow.blocks.size, 0)
+  entries[0] = 1
+  for index in order {
+    flow.blocks[index].exit.for_each_target(target => entries[target] += 1)
+  }
+
+  for outer in order {
+    while flow.blocks[outer].exit is :branch(_, if_true, if_false) {
+      joined = [if_true, if_false].filter_map(inner => {
+        if entries[inner] == 1 { join(flow.blocks, outer, inner) } else { none }
+      })
+
+      fork = joined.first() else break
+      flow.blocks[outer].exit = :branch(fork.condition, fork.to, fork.otherwise)
+      entries[fork.otherwise] -= 1
+    }
+  }
+}
