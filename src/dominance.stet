@@ -1,0 +1,63 @@
+// A flow's dominator tree. Block a dominates b if every path from the entry to b goes through a.
+// A block's region is all that it dominates, including itself.
+import ./flow { Flow }
+
+data Entry {
+  position: Size = 0,  // In the tree's preorder, so a region has consecutive positions.
+  region_size: Size = 1,
+  children: List<Size> = [],      // In reverse postorder, so edges between them mostly go forward.
+  predecessors: List<Size> = [],  // In order of position.
+}
+
+// Blocks that no path reaches are in no region, and mustn't be asked about.
+pub type Dominance { blocks: List<Entry> }
+
+pub fn Dominance.new(flow: Flow) -> Dominance {
+  edges = flow.graph()
+  tree = edges.dominators(0)
+  order = edges.postorder([0])
+  var blocks = List.filled(flow.blocks.size, Entry {})
+  for block in reverse order {
+    if tree.immediate_dominator(block) is some(parent) { blocks[parent].children.push(block) }
+  }
+
+  // In postorder, a block comes before its dominators.
+  for block in order {
+    if tree.immediate_dominator(block) is some(parent) {
+      blocks[parent].region_size += blocks[block].region_size
+    }
+  }
+
+  var unvisited: List<Size> = [0], position: Size = 0
+  while unvisited.pop() is some(block) {
+    blocks[block].position = position
+    position += 1
+    for target in edges.successors(block) { blocks[target].predecessors.push(block) }
+    unvisited.extend(blocks[block].children)
+  }
+
+  Dominance { blocks }
+}
+
+pub fn Dominance.children(self, block: Size) -> [Size] { @blocks[block].children }
+
+pub fn Dominance.predecessors(self, block: Size) -> [Size] { @blocks[block].predecessors }
+
+pub fn Dominance.region_size(self, block: Size) -> Size { @blocks[block].region_size }
+
+pub fn Dominance.dominates(self, a: Size, b: Size) -> Bool {
+  0 <= @blocks[b].position - @blocks[a].position < @blocks[a].region_size
+}
+
+// Counts the edges that go from `block`'s region to `target`.
+pub fn Dominance.count_edges(self, block: Size, target: Size) -> Int {
+  start = @blocks[block].position
+  sources = @predecessors(target)
+  sources.partition_point(source => @blocks[source].position < start + @region_size(block))
+    - sources.partition_point(source => @blocks[source].position < start)
+}
+
+// Counts the edges that come to a block from outside its own region.
+pub fn Dominance.count_entries(self, block: Size) -> Int {
+  @predecessors(block).size - @count_edges(block, block)
+}
