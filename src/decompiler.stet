@@ -2,7 +2,10 @@
 import ./lift
 import ./nest
 import ./routine { Routine }
+import ./simplify
 
 pub fn decompile(routine: Routine, number: Int) -> Text {
-  nest.nest(lift.lift(routine)).text(number)
+  var flow = lift.lift(routine)
+  simplify.simplify(edit flow)
+  nest.nest(flow).text(number)
 }

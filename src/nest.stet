@@ -1,28 +1,176 @@
-// Lays a routine's blocks out as pseudocode, with a label and a jump for each edge that doesn't
-// just lead to the next block.
+// Lays a routine's blocks out as nested pseudocode, by walking its dominator tree.
+//
+// Each block is written once. One that has a single entry goes where that edge is. One where paths
+// meet goes after the construct of its immediate dominator. An edge is then left implicit only if
+// its target comes next anyway, and otherwise it's written out, as a `goto` if nothing better fits.
+// So the choices made here can make the pseudocode harder to read, but can't change what it does.
+import ./condition { Condition }
+import ./dominance { Dominance }
 import ./flow { Flow }
 import ./pseudocode { Arm, Node, Pseudocode }
 
-fn jump(flow: Flow, target: Size, edit used_labels: Set<Size>) -> Node {
-  if target == flow.finish() { return :finish }
-  used_labels.add(flow.blocks[target].offset)
-  :go_to(flow.blocks[target].offset)
+// Flow that's deeper than this keeps its jumps. Nobody could follow the nesting, and indenting it
+// would make the output quadratic.
+const max_nesting = 32
+
+// `next` is the block that's reached by running off the end of a list of nodes, if that's allowed.
+data Scope { next: Size?, depth: Size }
+
+fn Scope.inner(self, next: Size?) -> Scope { Scope { ..self, next, depth: @depth + 1 } }
+
+// A list of nodes that's being written. The blocks in `pending` come next in it, the last first.
+type Sequence { scope: Scope, nodes: List<Node> = [], pending: List<Size> = [] }
+
+// The scope of the node that's being written.
+fn Sequence.here(self) -> Scope { Scope { ..@scope, next: @pending.last() else @scope.next } }
+
+data Branch { condition: Condition, if_true: Size, if_false: Size }
+
+fn Branch.flipped(self) -> Branch {
+  Branch { condition: @condition.negated(), if_true: @if_false, if_false: @if_true }
+}
+
+type Nester {
+  flow: read Flow,
+  dominance: Dominance,
+  is_placed: List<Bool>,
+  used_labels: Set<Size> = Set(),
 }
 
 pub fn nest(flow: Flow) -> Pseudocode {
-  var body = List<Node>(), used_labels = Set<Size>()
-  for index, block in flow.blocks[..flow.finish()] {
-    body.push(:label(block.offset))
-    for statement in block.statements { body.push(:statement(statement)) }
-    match block.exit {
-      :finish => {}
-      :jump(target) => if target != index + 1 { body.push(jump(flow, target, edit used_labels)) }
-      :branch(condition, _, if_false) => {
-        arm = Arm { condition: condition.negated(), body: [jump(flow, if_false, edit used_labels)] }
-        body.push(:choice([arm], []))
-      }
-    }
+  is_placed = List.filled(flow.blocks.size, false)
+  var nester = Nester { flow, dominance: Dominance(flow), is_placed }
+  nester.is_placed[flow.finish()] = true  // It's never written, since `return` stands for it.
+  body = nester.follow_edge(0, Scope { next: flow.finish(), depth: 0 })
+  Pseudocode { body, used_labels: nester.used_labels }
+}
+
+// Returns the nodes that lead to `target`, with its whole region if that belongs here.
+fn Nester.follow_edge(edit self, target: Size, scope: Scope) -> List<Node> {
+  var sequence = Sequence { scope }
+  @go_to(target, edit sequence)
+  while sequence.pending.pop() is some(block) {
+    sequence.nodes.push(:label(@flow.blocks[block].offset))
+    @write_block(block, edit sequence)
   }
 
-  Pseudocode { body, used_labels }
+  sequence.nodes
+}
+
+// Whether a block can be written at its one entry.
+fn Nester.can_inline(self, block: Size) -> Bool {
+  not @is_placed[block] and @dominance.count_entries(block) <= 1
+}
+
+// Whether paths meet at this block, and it still needs a place.
+fn Nester.is_loose_join(self, block: Size) -> Bool {
+  not @is_placed[block] and @dominance.count_entries(block) > 1
+}
+
+fn Nester.place(edit self, block: Size, edit sequence: Sequence) {
+  @is_placed[block] = true
+  sequence.pending.push(block)
+}
+
+fn Nester.go_to(edit self, target: Size, edit sequence: Sequence) {
+  if @can_inline(target) { return @place(target, edit sequence) }
+  if sequence.here().next == target { return }
+  if target == @flow.finish() { return sequence.nodes.push(:finish) }
+  @used_labels.add(@flow.blocks[target].offset)
+  sequence.nodes.push(:go_to(@flow.blocks[target].offset))
+}
+
+fn Nester.write_block(edit self, block: Size, edit sequence: Sequence) {
+  for statement in @flow.blocks[block].statements { sequence.nodes.push(:statement(statement)) }
+  joins = @dominance.children(block).filter(child => @is_loose_join(child))
+  for join in reverse joins { @place(join, edit sequence) }
+  if @flow.blocks[block].exit is :jump(target) { @go_to(target, edit sequence) }
+  if @branch_of(block) is some(branch) { @write_branch(branch, edit sequence) }
+}
+
+fn Nester.branch_of(self, block: Size) -> Branch? {
+  :branch(condition, if_true, if_false) = @flow.blocks[block].exit else return none
+  Branch { condition, if_true, if_false }
+}
+
+// The number of blocks that would be written in an arm that goes to `target`.
+fn Nester.weight(self, target: Size) -> Int {
+  if @can_inline(target) { @dominance.region_size(target) } else { 0 }
+}
+
+// Whether an arm that goes to `target` has some path that runs off its end.
+fn Nester.runs_on(self, target: Size, scope: Scope) -> Bool {
+  next = scope.next else return false
+  target == next or (@can_inline(target) and @dominance.count_edges(target, next) > 0)
+}
+
+fn Nester.write_branch(edit self, branch: Branch, edit sequence: Sequence) {
+  scope = sequence.here()
+  if scope.depth >= max_nesting {
+    for target in [branch.if_false, branch.if_true] {
+      if @can_inline(target) { @place(target, edit sequence) }
+    }
+
+    is_true_next = sequence.here().next == branch.if_true
+    return @write_guard(if is_true_next { branch.flipped() } else { branch }, edit sequence)
+  }
+
+  is_false_lighter = @weight(branch.if_false) < @weight(branch.if_true)
+  lighter_first = if is_false_lighter { branch.flipped() } else { branch }
+  if not @runs_on(lighter_first.if_true, scope) or @is_early_exit(lighter_first, scope) {
+    @write_guard(lighter_first, edit sequence)
+  } else if not @runs_on(lighter_first.if_false, scope) {
+    @write_guard(lighter_first.flipped(), edit sequence)
+  } else {
+    sequence.nodes.push(@choice(branch, scope))
+  }
+}
+
+// Whether the true arm is so much the shorter that it should end with a `return`, to spare the
+// false arm a level of nesting.
+fn Nester.is_early_exit(self, branch: Branch, scope: Scope) -> Bool {
+  scope.next == @flow.finish()
+    and @weight(branch.if_false) > 4 + 4 * @weight(branch.if_true)
+    and (scope.next == branch.if_true or not @is_else_if(branch.if_false, scope))
+}
+
+// Writes an `if` whose one arm never runs off its end, and goes on with the false way after it.
+fn Nester.write_guard(edit self, branch: Branch, edit sequence: Sequence) {
+  body = @follow_edge(branch.if_true, sequence.scope.inner(none))
+  sequence.nodes.push(:choice([Arm { condition: branch.condition, body }], []))
+  @go_to(branch.if_false, edit sequence)
+}
+
+// Whether a block is nothing but another test, whose arms both run on to the same place as ours.
+fn Nester.is_else_if(self, block: Size, scope: Scope) -> Bool {
+  :branch(_, if_true, if_false) = @flow.blocks[block].exit else return false
+  @can_inline(block)
+    and @flow.blocks[block].statements.is_empty()
+    and @dominance.count_edges(block, block) == 0
+    and not @dominance.children(block).any(child => @is_loose_join(child))
+    and @runs_on(if_true, scope)
+    and @runs_on(if_false, scope)
+}
+
+// Returns an `if`, with any number of `else if`s, whose arms all run on to `scope.next`.
+fn Nester.choice(edit self, first: Branch, scope: Scope) -> Node {
+  var arms = List<Arm>(), rest = first
+  loop {
+    should_flip = @fit_as_else(rest.if_true, scope) > @fit_as_else(rest.if_false, scope)
+    branch = if should_flip { rest.flipped() } else { rest }
+    body = @follow_edge(branch.if_true, scope.inner(scope.next))
+    arms.push(Arm { condition: branch.condition, body })
+    if not @is_else_if(branch.if_false, scope) {
+      return :choice(arms, @follow_edge(branch.if_false, scope.inner(scope.next)))
+    }
+
+    @is_placed[branch.if_false] = true
+    rest = @branch_of(branch.if_false) else panic("an else-if is a branch")
+  }
+}
+
+// The best `else` is an empty one, and the next best is the longer chain of `else if`s.
+fn Nester.fit_as_else(self, target: Size, scope: Scope) -> Int {
+  if scope.next == target { return Int.max_value() }
+  if @is_else_if(target, scope) { @weight(target) } else { 0 }
 }

@@ -1,0 +1,51 @@
+import ./decompiler { decompile }
+import ./samples { routine_of }
+
+// Returns the routine's body on one line.
+fn nested(source: Str) -> Text {
+  lines = decompile(routine_of(source), 1).lines().map(line => "{line.trim()}")
+  lines[1..lines.size - 1].join(" ")
+}
+
+test "if, and if with else" {
+  expect nested("load v0 jump_if_zero a push 1 soft a: push 2 soft end")
+    == `if v0 != 0 { soft(1) } soft(2)`
+  expect nested("load v0 jump_if_zero a push 1 jump b a: push 2 b: soft end")
+    == `if v0 != 0 { s0 = 1 } else { s0 = 2 } soft(s0)`
+}
+
+test "an arm that returns needs no else" {
+  expect nested(
+    "beat jump_if_zero b pedal jump_if_zero a beat soft end a: beat wait b: beat tempo end"
+  ) == `if beat() != 0 { if pedal() != 0 { soft(beat()) return } wait(beat()) } tempo(beat())`
+}
+
+test "a ladder of tests is flat, whichever way it jumps" {
+  expected = `if v0 != 0 { soft(0) } else if v1 != 0 { soft(1) } else { soft(2) }`
+  first = "load v0 jump_if_zero a push 0 soft end"
+  second = "a: load v1 jump_if_zero b push 1 soft end b: push 2 soft end"
+  expect nested("{first} {second}") == expected
+  expect nested("load v0 jump_unless_zero c {second} c: push 0 soft end") == expected
+}
+
+test "a long run of early returns doesn't creep to the right" {
+  source = List.filled_by(100, i => "load v{i} jump_if_zero out beat wait ").join("")
+  text = decompile(routine_of("{source} out: end"), 1)
+  expect not text.contains("goto") and not text.contains(" ".repeat(14))
+}
+
+test "a cycle with two entries keeps its jumps" {
+  expect nested("lever jump_if_zero b a: push 1 wait b: push 2 wait jump a")
+    == `if lever() == 0 { goto at_9 } at_6: wait(1) at_9: wait(2) goto at_6`
+}
+
+fn nested_ifs(levels: Int) -> Text {
+  opening = List.filled_by(levels, i => "lever jump_if_zero a{i} beat wait ").join("")
+  closing = List.filled_by(levels, i => "a{levels - 1 - i}: beat soft ").join("")
+  decompile(routine_of("{opening} {closing} end"), 1)
+}
+
+test "flow that's too deep keeps its jumps" {
+  expect not nested_ifs(32).contains("goto")
+  expect nested_ifs(100).count("goto") == 68 and not nested_ifs(100).contains(" ".repeat(70))
+}
