@@ -2,11 +2,15 @@
 // A block's region is all that it dominates, including itself.
 import ./flow { Flow }
 
+// An edge to `target`. The lower its `reach`, the more of the regions around it it leaves.
+data Exit { target: Size, reach: Int }
+
 data Entry {
   position: Size = 0,  // In the tree's preorder, so a region has consecutive positions.
   region_size: Size = 1,
   children: List<Size> = [],      // In reverse postorder, so edges between them mostly go forward.
   predecessors: List<Size> = [],  // In order of position.
+  furthest_exit: Exit? = none,
 }
 
 // Blocks that no path reaches are in no region, and mustn't be asked about.
@@ -36,8 +40,39 @@ pub fn Dominance.new(flow: Flow) -> Dominance {
     unvisited.extend(blocks[block].children)
   }
 
-  Dominance { blocks }
+  var dominance = Dominance { blocks }
+  for block in order {
+    for target in edges.successors(block) {
+      if target == flow.finish() { continue }
+
+      // The edge stays in the region of `within`, and leaves all the smaller ones.
+      is_backward = dominance.dominates(target, block)
+      within = if is_backward {
+        target
+      } else {
+        tree.immediate_dominator(target) else panic("only the entry has none")
+      }
+
+      reach = 2 * dominance.blocks[within].position + Int(not is_backward)
+      dominance.note_exit(block, Exit { target, reach })
+    }
+
+    for child in copy dominance.children(block) {
+      if dominance.blocks[child].furthest_exit is some(exit) { dominance.note_exit(block, exit) }
+    }
+  }
+
+  dominance
 }
+
+fn Dominance.note_exit(edit self, block: Size, exit: Exit) {
+  if @dominates(block, exit.target) { return }
+  if @blocks[block].furthest_exit is some(known) and known.reach <= exit.reach { return }
+  @blocks[block].furthest_exit = exit
+}
+
+// Of the blocks that a region leads to, apart from the finish, returns the one that's furthest out.
+pub fn Dominance.furthest_exit(self, block: Size) -> Size? { @blocks[block].furthest_exit?.target }
 
 pub fn Dominance.children(self, block: Size) -> [Size] { @blocks[block].children }
 

@@ -13,7 +13,7 @@ test "decompile prints each routine that isn't refused" with scenarios {
   with_rolls("routine push 9 swell end routine push 1 routine a: beat wait jump a", () => {
     expect run_command("decompile rolls") == CommandResult {
       exit_code: 1,
-      stdout: "routine 1 \{\n  swell(9)\n}\n\nroutine 3 \{\nat_0:\n  wait(beat())\n  goto at_0\n}\n",
+      stdout: "routine 1 \{\n  swell(9)\n}\n\nroutine 3 \{\n  loop \{\n    wait(beat())\n  }\n}\n",
       stderr: "pianola: routine 2: refused: the code is truncated: a path runs off its end\n",
     }
   })

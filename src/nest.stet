@@ -7,14 +7,18 @@
 import ./condition { Condition }
 import ./dominance { Dominance }
 import ./flow { Flow }
+import ./loops
 import ./pseudocode { Arm, Node, Pseudocode }
 
 // Flow that's deeper than this keeps its jumps. Nobody could follow the nesting, and indenting it
 // would make the output quadratic.
 const max_nesting = 32
 
+// The blocks that `continue` and `break` go to.
+data Loop { header: Size, out: Size? }
+
 // `next` is the block that's reached by running off the end of a list of nodes, if that's allowed.
-data Scope { next: Size?, depth: Size }
+data Scope { next: Size?, depth: Size, innermost: Loop? = none }
 
 fn Scope.inner(self, next: Size?) -> Scope { Scope { ..self, next, depth: @depth + 1 } }
 
@@ -35,6 +39,8 @@ type Nester {
   dominance: Dominance,
   is_placed: List<Bool>,
   used_labels: Set<Size> = Set(),
+  with_continue: Set<Size> = Set(),  // The headers of the loops that have one.
+  with_break: Set<Size> = Set(),
 }
 
 pub fn nest(flow: Flow) -> Pseudocode {
@@ -49,9 +55,17 @@ pub fn nest(flow: Flow) -> Pseudocode {
 fn Nester.follow_edge(edit self, target: Size, scope: Scope) -> List<Node> {
   var sequence = Sequence { scope }
   @go_to(target, edit sequence)
+  @write_pending(sequence)
+}
+
+fn Nester.write_pending(edit self, take sequence: Sequence) -> List<Node> {
   while sequence.pending.pop() is some(block) {
     sequence.nodes.push(:label(@flow.blocks[block].offset))
-    @write_block(block, edit sequence)
+    if loops.is_header(@dominance, block) and sequence.scope.depth < max_nesting {
+      @write_loop(block, edit sequence)
+    } else {
+      @write_block(block, edit sequence)
+    }
   }
 
   sequence.nodes
@@ -75,9 +89,37 @@ fn Nester.place(edit self, block: Size, edit sequence: Sequence) {
 fn Nester.go_to(edit self, target: Size, edit sequence: Sequence) {
   if @can_inline(target) { return @place(target, edit sequence) }
   if sequence.here().next == target { return }
-  if target == @flow.finish() { return sequence.nodes.push(:finish) }
+  sequence.nodes.push(@jump(target, sequence.scope))
+}
+
+fn Nester.jump(edit self, target: Size, scope: Scope) -> Node {
+  if scope.innermost is some(Loop { header, out }) {
+    if target == header {
+      @with_continue.add(header)
+      return :continue_loop
+    }
+
+    if out == target {
+      @with_break.add(header)
+      return :break_loop
+    }
+  }
+
+  if target == @flow.finish() { return :finish }
   @used_labels.add(@flow.blocks[target].offset)
-  sequence.nodes.push(:go_to(@flow.blocks[target].offset))
+  :go_to(@flow.blocks[target].offset)
+}
+
+fn Nester.write_loop(edit self, header: Size, edit sequence: Sequence) {
+  out = loops.break_target(@flow, @dominance, header)
+  if out is some(block) and not @is_placed[block] { @place(block, edit sequence) }
+
+  scope = Scope { ..sequence.scope.inner(header), innermost: Loop { header, out } }
+  var inside = Sequence { scope }
+  @write_block(header, edit inside)
+  body = @write_pending(inside)
+  sequence.nodes.push(pseudocode.repeating(body, @with_continue.has(header)))
+  if out is some(block) and @with_break.has(header) { @go_to(block, edit sequence) }
 }
 
 fn Nester.write_block(edit self, block: Size, edit sequence: Sequence) {
@@ -126,10 +168,10 @@ fn Nester.write_branch(edit self, branch: Branch, edit sequence: Sequence) {
   }
 }
 
-// Whether the true arm is so much the shorter that it should end with a `return`, to spare the
-// false arm a level of nesting.
+// Whether the true arm is so much the shorter that it should end with a `return` or a `continue`,
+// to spare the false arm a level of nesting.
 fn Nester.is_early_exit(self, branch: Branch, scope: Scope) -> Bool {
-  scope.next == @flow.finish()
+  (scope.next == @flow.finish() or (scope.next is some(next) and scope.innermost?.header == next))
     and @weight(branch.if_false) > 4 + 4 * @weight(branch.if_true)
     and (scope.next == branch.if_true or not @is_else_if(branch.if_false, scope))
 }
@@ -146,7 +188,7 @@ fn Nester.is_else_if(self, block: Size, scope: Scope) -> Bool {
   :branch(_, if_true, if_false) = @flow.blocks[block].exit else return false
   @can_inline(block)
     and @flow.blocks[block].statements.is_empty()
-    and @dominance.count_edges(block, block) == 0
+    and not loops.is_header(@dominance, block)
     and not @dominance.children(block).any(child => @is_loose_join(child))
     and @runs_on(if_true, scope)
     and @runs_on(if_false, scope)

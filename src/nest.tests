@@ -49,3 +49,36 @@ test "flow that's too deep keeps its jumps" {
   expect not nested_ifs(32).contains("goto")
   expect nested_ifs(100).count("goto") == 68 and not nested_ifs(100).contains(" ".repeat(70))
 }
+
+test "a loop is tested at the top, at the bottom, in the middle or never" {
+  expect nested("a: lever jump_if_zero b push 1 wait jump a b: push 2 soft end")
+    == `while lever() != 0 { wait(1) } soft(2)`
+  expect nested("a: push 1 wait lever jump_unless_zero a end")
+    == `do { wait(1) } while lever() != 0`
+  expect nested("a: push 1 wait lever jump_if_zero b push 2 wait jump a b: end")
+    == `loop { wait(1) if lever() == 0 { break } wait(2) }`
+  expect nested("a: jump a") == `loop { }`
+}
+
+test "a loop that's entered by a jump to its test is a while" {
+  expect nested("jump b a: push 1 wait b: lever jump_unless_zero a end")
+    == `while lever() != 0 { wait(1) }`
+}
+
+test "work that's done on the way out stays in the loop" {
+  expect nested(
+    "a: lever jump_if_zero z pedal jump_if_zero b beat soft jump z b: beat wait jump a z: beat tempo end"
+  ) == `while lever() != 0 { if pedal() != 0 { soft(beat()) break } wait(beat()) } tempo(beat())`
+}
+
+test "a loop with a continue isn't a do, which would test before it went round" {
+  start = "a: beat wait lever jump_if_zero b beat soft pedal jump_unless_zero a beat swell"
+  expect nested("{start} b: beat tempo load v0 jump_unless_zero a end").starts_with("loop \{")
+}
+
+test "leaving two loops at once is a goto" {
+  inner = "b: pedal jump_if_zero c beat soft beat jump_if_zero z jump b"
+  expect nested("a: lever jump_if_zero z beat wait {inner} c: beat tempo jump a z: beat swell end")
+    == `while lever() != 0 { wait(beat()) while pedal() != 0 { soft(beat()) `
+      + `if beat() == 0 { goto at_34 } } tempo(beat()) } at_34: swell(beat())`
+}

@@ -8,10 +8,36 @@ pub type Node =
   | label(Size)
   | go_to(Size)
   | finish
+  | break_loop
+  | continue_loop
+  | forever(List<Node>)
+  | while_loop(Condition, List<Node>)
+  | do_while(List<Node>, Condition)
   | choice(arms: List<Arm>, otherwise: List<Node>)
 
 // An `if` or an `else if`.
 pub data Arm { condition: Condition, body: List<Node> }
+
+// Returns the plainest loop that repeats `body`. A `continue` in a `do` would go to the test, so
+// that form is only for a body that has none.
+pub fn repeating(take body: List<Node>, has_continue: Bool) -> Node {
+  if body.first() is some(first) and first.break_condition() is some(condition) {
+    body.remove(0)
+    return :while_loop(condition.negated(), body)
+  }
+
+  if not has_continue and body.last() is some(last) and last.break_condition() is some(condition) {
+    body.pop()
+    return :do_while(body, condition.negated())
+  }
+
+  :forever(body)
+}
+
+// If the node is just `if condition { break }`, returns the condition.
+fn Node.break_condition(self) -> Condition? {
+  if self is :choice([arm], []) and arm.body is [:break_loop] { arm.condition } else { none }
+}
 
 // Only the labels that some `goto` names are written.
 pub data Pseudocode { body: List<Node>, used_labels: Set<Size> }
@@ -43,6 +69,21 @@ fn Pseudocode.write_node(self, node: Node, depth: Size, edit out: Text) {
     :label(offset) => out.add("at_{offset}:")
     :go_to(offset) => out.add("goto at_{offset}")
     :finish => out.add("return")
+    :break_loop => out.add("break")
+    :continue_loop => out.add("continue")
+    :forever(body) => {
+      out.add("loop ")
+      @write_block(body, depth, edit out)
+    }
+    :while_loop(condition, body) => {
+      out.add("while {condition} ")
+      @write_block(body, depth, edit out)
+    }
+    :do_while(body, condition) => {
+      out.add("do ")
+      @write_block(body, depth, edit out)
+      out.add(" while {condition}")
+    }
     :choice(arms, otherwise) => {
       for index, arm in arms {
         if index > 0 { out.add(" else ") }
