@@ -27,3 +27,8 @@ pub fn Exit.for_each_target(self, visit: fn(Size)) {
 pub fn Flow.graph(self) -> graph.Graph {
   graph.Graph.of(@blocks, (edges, block) => block.exit.for_each_target(target => edges.add(target)))
 }
+
+// The blocks that can be reached. Each comes after those that it leads to, except round a cycle.
+pub fn Flow.postorder(self) -> List<u32> {
+  @graph().postorder([0])  // allow(slow-guard): the list that it checks has one item
+}

@@ -1,4 +1,7 @@
 import ./decompiler { decompile }
+import ./encoder { encode }
+import ./generator
+import ./routine { verify }
 import ./samples { routine_of }
 
 // Returns the routine's body on one line.
@@ -81,4 +84,8 @@ test "leaving two loops at once is a goto" {
   expect nested("a: lever jump_if_zero z beat wait {inner} c: beat tempo jump a z: beat swell end")
     == `while lever() != 0 { wait(beat()) while pedal() != 0 { soft(beat()) `
       + `if beat() == 0 { goto at_34 } } tempo(beat()) } at_34: swell(beat())`
+}
+
+test "code that was compiled from nested flow needs no goto" (seed: u32) {
+  expect not decompile(verify(encode(generator.routine(seed, 1, 200, false))), 1).contains("goto")
 }

@@ -41,7 +41,7 @@ fn Shortcuts.redirect(edit self, edit exit: Exit) {
 
 fn skip_empty_blocks(edit flow: Flow) {
   var shortcuts = Shortcuts { next: List.filled_by(flow.blocks.size, block => Size(block)) }
-  for index in flow.graph().postorder([0]) {
+  for index in flow.postorder() {
     edit block = flow.blocks[index]
     shortcuts.redirect(edit block.exit)
 
@@ -68,10 +68,13 @@ fn fork_to(exit: Exit, to: Size) -> Fork? {
   none
 }
 
-// If `inner` does nothing but branch, and one of its ways is where `outer` goes when it doesn't go
-// to `inner`, returns one branch that does the work of both.
+// If `inner` does nothing but name values and branch, and one of its ways is where `outer` goes
+// when it doesn't go to `inner`, returns one branch that does the work of both.
 fn join(blocks: [Block], outer: Size, inner: Size) -> Fork? {
-  if inner == outer or not blocks[inner].statements.is_empty() { return none }
+  if not blocks[inner].statements.all(statement => statement is :assign(:temporary(_), _)) {
+    return none
+  }
+
   first = try fork_to(blocks[outer].exit, inner)
   second = try fork_to(blocks[inner].exit, first.otherwise)
   condition = Condition.both(first.condition, second.condition.negated())
@@ -80,7 +83,7 @@ fn join(blocks: [Block], outer: Size, inner: Size) -> Fork? {
 }
 
 fn join_conditions(edit flow: Flow) {
-  order = flow.graph().postorder([0])
+  order = flow.postorder()
   var entries = List.filled(flow.blocks.size, 0)
   entries[0] = 1
   for index in order {
@@ -94,6 +97,11 @@ fn join_conditions(edit flow: Flow) {
       })
 
       fork = joined.first() else break
+
+      // Naming a value has no effect, so it does no harm to do it before the first test.
+      inner = if fork.otherwise == if_true { if_false } else { if_true }
+      names = flow.blocks[inner].statements.take()
+      flow.blocks[outer].statements.append(names)
       flow.blocks[outer].exit = :branch(fork.condition, fork.to, fork.otherwise)
       entries[fork.otherwise] -= 1
     }

@@ -26,6 +26,11 @@ test "short circuits become `and` and `or`" {
   expect entry_of(source) == "if (beat() != 0 or pedal() != 0) and lever() != 0 to 3 else 5"
 }
 
+test "a value that the second test names is worked out before the first" {
+  expect entry_of("beat jump_if_zero no pedal dup mul jump_if_zero no beat soft no: end")
+    == "t1 = pedal(); if beat() != 0 and t1 * t1 != 0 to 2 else 4"
+}
+
 test "a test isn't joined if it does more, or is reached another way" {
   expect entry_of("beat jump_if_zero no beat soft pedal jump_if_zero no beat soft no: end")
     == "if beat() != 0 to 1 else 4"
