@@ -1,0 +1,54 @@
+#!/bin/sh
+# Decompiles half a million instructions, as an ordinary archive and in the shapes that would make a
+# careless decompiler slow, deep or long-winded. None takes more than a second or two.
+set -eu
+
+# Takes a name and the most bytes of output for each of input. The archive is in the file `rolls`.
+try_rolls() {
+  timeout 30 "$PROGRAM" decompile rolls > pseudocode || { echo "$1: decompile failed"; exit 1; }
+  timeout 60 "$PROGRAM" check rolls > verdict || { echo "$1: check failed"; exit 1; }
+
+  if [ "$(wc -c < pseudocode)" -gt $(($2 * $(wc -c < rolls))) ]; then
+    echo "$1: the pseudocode is more than $2 times the size of the archive"
+    exit 1
+  fi
+}
+
+# Takes the same, and then an awk program that prints one routine.
+try_shape() {
+  awk "BEGIN { print \"routine\"; $3; print \"end\" }" | "$PROGRAM" assemble - > rolls
+  try_rolls "$1" "$2"
+}
+
+"$PROGRAM" generate --routines 3000 --size 170 > rolls
+try_rolls "an archive" 5
+grep -qx 'the same to the end: 3000' verdict
+"$PROGRAM" play rolls > from_bytecode
+"$PROGRAM" play pseudocode > from_pseudocode
+cmp from_bytecode from_pseudocode
+
+try_shape "doubling" 15 '
+  print "lever"; for (i = 0; i < 250000; i++) print "dup add"; print "wait"'
+try_shape "one long sum" 8 '
+  for (i = 0; i < 250000; i++) print "lever"; for (i = 1; i < 250000; i++) print "sub"; print "wait"'
+try_shape "a deep stack of values whose variable is overwritten" 8 '
+  for (i = 0; i < 100000; i++) print "load v0 push", i, "store v0"
+  for (i = 0; i < 100000; i++) print "soft"'
+try_shape "a deep stack under many blocks" 8 '
+  for (i = 0; i < 200000; i++) print "push", i
+  for (i = 0; i < 60000; i++) print "lever jump_if_zero a" i, "swap dup wait a" i ":"'
+try_shape "nested conditionals" 45 '
+  for (i = 0; i < 80000; i++) print "lever jump_if_zero a" i, "push 1 wait"
+  while (i--) print "a" i ": beat soft"'
+try_shape "nested loops" 45 '
+  for (i = 0; i < 80000; i++) print "a" i ": push 1 wait"
+  while (i--) print "beat soft pedal jump_unless_zero a" i'
+try_shape "a ladder of tests" 4 '
+  for (i = 0; i < 70000; i++) print "lever push", i, "eq jump_if_zero a" i, "beat soft jump z a" i ":"
+  print "z: beat wait"'
+try_shape "one long condition" 4 '
+  for (i = 0; i < 250000; i++) print "pedal jump_unless_zero z"; print "beat soft z: beat wait"'
+try_shape "jumps to jumps" 1 '
+  print "jump a499999 a0: beat wait end"; for (i = 1; i < 500000; i++) print "a" i ": jump a" i - 1'
+try_shape "one tangle" 8 '
+  for (i = 0; i < 80000; i++) print "a" i ": push 1 wait lever push 64 lt jump_if_zero a" (i * 7919 + 13) % 80000'
