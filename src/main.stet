@@ -5,7 +5,7 @@ import io
 import system
 import ./archive
 import ./assembler
-import ./bytecode
+import ./bytecode { Instruction }
 import ./comparison
 import ./decompiler
 import ./encoder
@@ -43,61 +43,65 @@ Generating is cli.Cli {
   routines as "--routines N", size as "--size N", seed as "--seed N"
 }
 
-// `has_problems` means that some routine was reported, though the others were handled.
-data Outcome { output: List<u8> = [], has_problems: Bool = false }
+// Whether any routine was reported. That doesn't stop the others from being handled.
+type Problems { has_any: Bool = false }
 
-fn Outcome.report(edit self, number: Int, problem: Str) {
-  @has_problems = true
+fn Problems.report(edit self, number: Int, problem: Str) {
+  @has_any = true
   io.print_error("pianola: routine {number}: {problem}")
 }
 
 // Calls `handle` with each routine that's sound and its number, and reports the others.
-fn for_each_routine(input: [u8], handle: fn(edit Outcome, Int, Routine)) -> Outcome {
-  var outcome = Outcome {}
+fn for_each_routine(input: [u8], handle: fn(edit Problems, Int, Routine)) -> Problems {
+  var problems = Problems {}
   for index, code in archive.unpack(input) {
     verified = routine.verify(code) catch refusal {
-      outcome.report(index + 1, "refused: {refusal}")
+      problems.report(index + 1, "refused: {refusal}")
       continue
     }
 
-    handle(edit outcome, index + 1, verified)
+    handle(edit problems, index + 1, verified)
   }
 
-  outcome
+  problems
 }
 
-fn decompile(input: [u8]) -> Outcome {
-  for_each_routine(input, (edit outcome, number, verified) => {
-    if not outcome.output.is_empty() { outcome.output.push('\n') }
-    outcome.output.extend(decompiler.decompile(verified, number))
+fn decompile(input: [u8]) -> Problems {
+  var is_first = true
+  for_each_routine(input, (_, number, verified) => {
+    if not is_first { Console.print("") }
+    is_first = false
+    Console.print(decompiler.decompile(verified, number))
   })
 }
 
-fn Outcome.play(edit self, number: Int, instructions: [bytecode.Instruction], playing: Playing) {
+fn play_one(number: Int, instructions: [Instruction], playing: Playing, edit problems: Problems) {
   performance = machine.play(instructions, playing.pianist, machine.Limits { steps: playing.steps })
-  @output.extend("routine {number}\n")
-  for command in performance.commands { @output.extend("  {command}\n") }
-  if not performance.has_ended { @report(number, "still playing after {playing.steps} steps") }
+  Console.print("routine {number}")
+  for command in performance.commands { Console.print("  {command}") }
+  if not performance.has_ended {
+    problems.report(number, "still playing after {playing.steps} steps")
+  }
 }
 
-fn play(input: [u8], playing: Playing) -> Outcome {
+fn play(input: [u8], playing: Playing) -> Problems {
   if archive.has_magic(input) {
-    return for_each_routine(input, (edit outcome, number, verified) => {
-      outcome.play(number, verified.instructions, playing)
+    return for_each_routine(input, (edit problems, number, verified) => {
+      play_one(number, verified.instructions, playing, edit problems)
     })
   }
 
-  var outcome = Outcome {}
+  var problems = Problems {}
   for recompiled in recompiler.recompile(as_text(input)) {
-    outcome.play(recompiled.number, recompiled.instructions, playing)
+    play_one(recompiled.number, recompiled.instructions, playing, edit problems)
   }
 
-  outcome
+  problems
 }
 
-fn check(input: [u8], playing: Playing) -> Outcome {
+fn check(input: [u8], playing: Playing) -> Problems {
   var ended = 0, stopped = 0
-  var checked = for_each_routine(input, (edit outcome, number, verified) => {
+  found = for_each_routine(input, (edit problems, number, verified) => {
     recovered = recompiler.recompile(decompiler.decompile(verified, number)) catch mistake {
       panic("the decompiler wrote pseudocode that can't be read: {mistake}")
     }
@@ -106,58 +110,56 @@ fn check(input: [u8], playing: Playing) -> Outcome {
     match comparison.compare(original, recovered[0].instructions, playing.pianist, playing.steps) {
       :same => ended += 1
       :same_so_far => stopped += 1
-      :different => outcome.report(number, "the pseudocode sends different commands")
+      :different => problems.report(number, "the pseudocode sends different commands")
     }
   })
 
-  checked.output.extend("the same to the end: {ended}\n")
+  Console.print("the same to the end: {ended}")
   if stopped > 0 {
-    checked.output.extend("the same for {playing.steps} steps: {stopped}\n")
+    Console.print("the same for {playing.steps} steps: {stopped}")
   }
 
-  checked
+  found
 }
 
-fn assemble(input: [u8]) -> Outcome {
-  routines = assembler.assemble(as_text(input))
-  Outcome { output: archive.pack(routines.map(instructions => encoder.encode(instructions))) }
+fn assemble(input: [u8]) -> List<u8> {
+  archive.pack(assembler.assemble(as_text(input)).map(code => encoder.encode(code)))
 }
 
 fn as_text(input: [u8]) -> Str { input.utf8() else fail error.other("this isn't UTF-8 text") }
 
-fn generate(generating: Generating) -> Outcome {
-  routines = List.filled_by(generating.routines, index => {
+fn generate(generating: Generating) -> List<u8> {
+  archive.pack(List.filled_by(generating.routines, index => {
     may_tangle = index % 4 == 3
     encoder.encode(generator.routine(generating.seed, index, generating.size, may_tangle))
-  })
-
-  Outcome { output: archive.pack(routines) }
+  }))
 }
 
 fn read(file: cli.FileOrDash) -> List<u8> { io.reader_or_stdin(file.path()).read_all() }
 
-fn run(command: Command) -> Outcome {
+fn write_archive(bytes: [u8]) -> Problems {
+  io.with_stdout(add => add(bytes))
+  Problems {}
+}
+
+fn run(command: Command) -> Problems {
   match command {
     :decompile(file) => decompile(read(file))
     :play(file, playing) => play(read(file), playing)
     :check(file, playing) => check(read(file), playing)
-    :assemble(file) => assemble(read(file))
-    :generate(generating) => generate(generating)
+    :assemble(file) => write_archive(assemble(read(file)))
+    :generate(generating) => write_archive(generate(generating))
   }
 }
 
 fn main() -> u8 {
   options = cli.read<Options>("pianola") catch e { return cli.report(e) }
-  outcome = run(options.command) catch e {
+  problems = run(options.command) catch e {
     return match e {
       io.Error(problem) => io.report(2, "pianola: {problem}")
       else => io.report(1, "pianola: {system.unquoted_line("{e}")}")
     }
   }
 
-  io.with_stdout(add => add(outcome.output)) catch e {
-    return io.report(3, "pianola: the output is incomplete: {e}")
-  }
-
-  if outcome.has_problems { 1 } else { 0 }
+  if problems.has_any { 1 } else { 0 }
 }

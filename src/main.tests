@@ -4,7 +4,7 @@ import server/scenarios { CommandResult, read_file_bytes, run_command, start_com
 // Runs a test's commands on a machine where the file `rolls` has these routines.
 fn with_rolls(source: Str, scene: fn()) {
   scenarios.run(main, autostart: false, () => {
-    write_file("rolls", assemble(source).output)
+    write_file("rolls", assemble(source))
     scene()
   })
 }

@@ -45,7 +45,6 @@ pub data Pseudocode { body: List<Node>, used_labels: Set<Size> }
 pub fn Pseudocode.text(self, number: Int) -> Text {
   var out = "routine {number} "
   @write_block(@body, 0, edit out)
-  out.add("\n")
   out
 }
 
