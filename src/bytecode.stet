@@ -140,22 +140,65 @@ fn word_operand(bytes: [u8], at: Size) -> u32 {
   bytes.le32(at + 1) else fail Malformed.truncated(at)
 }
 
+spec fn size_of(opcode: u8) -> Int {
+  match opcode {
+    0x01 | 0x02 | 0x03 | 0x09 => 5
+    0x08 | 0x0a | 0x0b => 2
+    else => 1
+  }
+}
+
+spec fn are_laid_end_to_end(bytes: [u8], offsets: [Size], end: Int) -> Bool {
+  (offsets.first() else end) == 0 and every i in 0..offsets.size {
+    offsets[i] < bytes.size
+      and offsets[i] + size_of(bytes[offsets[i]]) == (offsets.get(i + 1) else end)
+  }
+}
+
+spec fn lands_where_it_says(bytes: [u8], jump: Instruction, at: Size, offsets: [Size]) -> Bool {
+  target = jump.target() else return true
+  target < offsets.size and bytes.le32(at + 1) == offsets[target]
+}
+
 // Every byte has to be part of an instruction, even where no path leads.
 pub fn decode(bytes: [u8]) -> Decoded fails Malformed {
+  // The instructions follow each other with no gap, and the last one ends where the bytes do.
+  claim if succeeds { are_laid_end_to_end(bytes, result.offsets, bytes.size) }
+
+  // Each jump goes to the instruction that starts at the very byte that its operand names.
+  claim if succeeds {
+    every i in 0..result.offsets.size {
+      lands_where_it_says(bytes, result.instructions[i], result.offsets[i], result.offsets)
+    }
+  }
+
   var instructions = List<Instruction>(), offsets = List<Size>(), at: Size = 0
   while at < bytes.size {
+    invariant at <= bytes.size and are_laid_end_to_end(bytes, offsets, at)
+    invariant instructions.size == offsets.size
+    invariant every i in 0..offsets.size {
+      if instructions[i].target() is some(target) { bytes.le32(offsets[i] + 1) == target }
+    }
+
     (instruction, size) = read_instruction(bytes, at)
     instructions.push(instruction)
     offsets.push(at)
     at += size
   }
 
-  for i, edit instruction in instructions {
-    target = instruction.target() else continue
+  spec with_offsets = instructions
+  for i in 0..instructions.size {
+    invariant instructions.size == offsets.size
+    invariant every j in i..offsets.size { instructions[j] == with_offsets[j] }
+    invariant every j in 0..i {
+      lands_where_it_says(bytes, instructions[j], offsets[j], offsets)
+    }
+
+    target = instructions[i].target() else continue
     if target >= bytes.size { fail Malformed.jump_outside(offsets[i], target) }
     index = offsets.partition_point(offset => offset < target)
     if offsets.get(index) != target { fail Malformed.jump_into_instruction(offsets[i], target) }
-    instruction = instruction.with_target(index)
+    instructions[i] = instructions[i].with_target(index)
   }
 
   Decoded { instructions, offsets }

@@ -8,6 +8,21 @@ pub type Routine {
   pub readonly offsets: List<Size>,
   pub readonly depths: List<Int?>,
 }
+  // The stack starts empty, and every path keeps to `depths`, so no two paths can disagree.
+  claim @depths.size == @instructions.size and @depths.size > 0 and @depths[0] == 0
+  claim every i in 0..@depths.size { leads_on_soundly(@instructions, @depths, i) }
+
+// If the instruction is reached, it finds its operands, and each way on from it leads to an
+// instruction that expects the depth that it leaves.
+spec fn leads_on_soundly(instructions: [Instruction], depths: [Int?], i: Int) -> Bool {
+  depth = depths[i] else return true
+  (takes, leaves) = instructions[i].stack_effect()
+  after = depth - takes + leaves
+  depth >= takes
+    and (instructions[i].target() is not some(target)
+      or (target < depths.size and depths[target] == after))
+    and (not instructions[i].falls_through() or (i + 1 < depths.size and depths[i + 1] == after))
+}
 
 // Each `at` is the offset of an instruction.
 pub type Refusal =
@@ -36,22 +51,56 @@ pub fn verify(bytes: [u8]) -> Routine fails Refusal {
 
 // Follows every path from the first instruction, and visits each instruction once.
 fn stack_depths(instructions: [Instruction], offsets: [Size]) -> List<Int?> fails Refusal {
-  var depths: List<Int?> = List.filled(instructions.size, none), unvisited = List<(Size, Int)>()
-  unvisited.push((0, 0))
-  while unvisited.pop() is some((index, depth)) {
-    if index >= instructions.size { fail Refusal.runs_off_end }
-    if depths[index] is some(known) {
-      if known != depth { fail Refusal.depths_disagree(offsets[index], known, depth) }
-      continue
+  require offsets.size == instructions.size
+  claim if succeeds {
+    result.size == instructions.size and result.size > 0 and result[0] == 0
+  }
+
+  claim if succeeds {
+    every i in 0..result.size { leads_on_soundly(instructions, result, i) }
+  }
+
+  var depths: List<Int?> = List.filled(instructions.size, none), unvisited = List<Size>()
+  arrive(0, 0, offsets, edit depths, edit unvisited)
+  while unvisited.pop() is some(index) {
+    invariant depths.size == instructions.size and depths.size > 0 and depths[0] == 0
+    invariant every i in unvisited { i < depths.size and depths[i] is not none }
+    invariant every i in 0..depths.size {
+      unvisited.has(i) or leads_on_soundly(instructions, depths, i)
     }
 
-    depths[index] = depth
+    depth = depths[index] else panic("an instruction gets its depth before it's visited")
     instruction = instructions[index]
     (takes, leaves) = instruction.stack_effect()
     if depth < takes { fail Refusal.stack_underflow(offsets[index]) }
-    if instruction.target() is some(target) { unvisited.push((target, depth - takes + leaves)) }
-    if instruction.falls_through() { unvisited.push((index + 1, depth - takes + leaves)) }
+    after = depth - takes + leaves
+    if instruction.target() is some(target) {
+      arrive(target, after, offsets, edit depths, edit unvisited)
+    }
+
+    if instruction.falls_through() {
+      arrive(index + 1, after, offsets, edit depths, edit unvisited)
+    }
   }
 
   depths
+}
+
+// Notes that a path gets to an instruction with this depth.
+fn arrive(
+  index: Size,
+  depth: Int,
+  offsets: [Size],
+  edit depths: [Int?],
+  edit unvisited: List<Size>,
+) {
+  require offsets.size == depths.size
+
+  if index >= depths.size { fail Refusal.runs_off_end }
+  if depths[index] is some(known) {
+    if known != depth { fail Refusal.depths_disagree(offsets[index], known, depth) }
+  } else {
+    depths[index] = depth
+    unvisited.push(index)
+  }
 }

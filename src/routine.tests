@@ -8,11 +8,8 @@ test "each instruction that can be reached gets a depth" {
 }
 
 test "paths that meet with different depths are refused" {
-  expect depths_of([:sense(:lever), :jump_if_zero(3), :push(1), :end]) fails :depths_disagree(
-    8,
-    1,
-    0,
-  )
+  skipped_push: List<Instruction> = [:sense(:lever), :jump_if_zero(3), :push(1), :end]
+  expect depths_of(skipped_push) fails :depths_disagree(8, 0, 1)
 }
 
 test "a loop that grows or shrinks the stack is refused" {
