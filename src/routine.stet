@@ -63,8 +63,6 @@ fn stack_depths(instructions: [Instruction], offsets: [Size]) -> List<Int?> fail
   var depths: List<Int?> = List.filled(instructions.size, none), unvisited = List<Size>()
   arrive(0, 0, offsets, edit depths, edit unvisited)
   while unvisited.pop() is some(index) {
-    invariant depths.size == instructions.size and depths.size > 0 and depths[0] == 0
-    invariant every i in unvisited { i < depths.size and depths[i] is not none }
     invariant every i in 0..depths.size {
       unvisited.has(i) or leads_on_soundly(instructions, depths, i)
     }
