@@ -11,3 +11,14 @@
 4. Loops and conditionals come out nested. Flow that's too tangled for that keeps its labels and jumps.
 5. A reused value gets a name, so the pseudocode grows only in step with the roll.
 6. An archive of half a million instructions takes seconds.
+
+## Other rules
+- Code that no path reaches is left out of the pseudocode. It still has to be whole instructions with sound jumps, but its stack depth isn't checked.
+- An unknown opcode, a jump past the end and taking more than the stack has are refused too. A path that runs off the end counts as truncated code, and so does an empty routine.
+- An archive whose own framing is truncated, or that has bytes after its last routine, is refused whole.
+- A value that's computed and dropped within one block is left out. Every store is kept.
+- An expression of more than 15 terms gets a name, a condition joins at most 32 comparisons, and flow that's over 32 levels deep keeps its jumps.
+- `break` and `continue` are for the innermost loop. Leaving two loops at once is a `goto`, and so is skipping to a loop's last statements if an `if` can't do it.
+- `play` and `check` stop a routine after `--steps` instructions, a million by default. `play` reports that, and exits with 1. `check` counts it apart, as the same so far. Pseudocode is compiled to be played, so its steps aren't the bytecode's.
+- `play` refuses hand-written pseudocode that's nested more than about 256 deep.
+- Every fourth routine from `generate` may have tangled flow.

@@ -1,4 +1,5 @@
-// The decompiler's stages, in order.
+// The decompiler's stages, in order: `lift` splits a routine into blocks and rebuilds their
+// expressions, `simplify` tidies the graph of blocks, and `nest` finds its loops and conditionals.
 import ./lift
 import ./nest
 import ./routine { Routine }

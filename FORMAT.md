@@ -1,0 +1,48 @@
+# The piano and its rolls
+
+## Archives
+An archive is the bytes `ROLL`, the number of routines, and then each routine's size in bytes and its
+code. The number and the sizes are u32s. All numbers are little-endian. Routines are numbered from 1.
+
+## Instructions
+Values are signed, 32 bits wide, and wrap around. Each routine starts at its first byte, with a
+fresh piano, an empty stack and 256 variables that are 0. In `a b → c`, b was on top of the stack.
+
+| Opcode | Name | Operand | What it does |
+|-|-|-|-|
+| 00 | `end` | | Stops, whatever is left on the stack |
+| 01 | `jump` | u32 | Goes to that byte of the routine |
+| 02, 03 | `jump_if_zero`, `jump_unless_zero` | u32 | a → |
+| 08, 09 | `push` | i8, i32 | → the operand |
+| 0a, 0b | `load`, `store` | u8 | Pushes a variable, or pops into it |
+| 10, 11 | `dup`, `drop` | | a → a a, and a → |
+| 12, 13, 14 | `swap`, `over`, `rot` | | a b → b a, a b → a b a, and a b c → b c a |
+| 20 to 22 | `negate`, `abs`, `is_zero` | | a → b |
+| 30 to 36 | `add`, `sub`, `mul`, `div`, `rem`, `min`, `max` | | a b → c. Division rounds toward 0. By 0, `div` and `rem` give 0 |
+| 37 to 3b | `bit_and`, `bit_or`, `bit_xor`, `shl`, `shr` | | a b → c. A shift's count is modulo 32, and `shr` keeps the sign |
+| 40 to 45 | `eq`, `ne`, `lt`, `le`, `gt`, `ge` | | a b → 1 or 0 |
+| 50 | `loudness` | | → the last level of a swell or a fade, kept within 0 to 127. At first it's 64 |
+| 51 | `pedal` | | → the last depth of a sustain, kept within 0 to 127. At first it's 0 |
+| 52 | `beat` | | → the beats that have passed in waits and fades. A negative time passes none |
+| 53 | `lever` | | → the pianist's hand lever, 0 to 127, which depends on the beat and `--pianist` |
+| 60 | `swell` | | level → |
+| 61 | `fade` | | level beats → |
+| 62, 63 | `sustain`, `soft` | | depth → |
+| 64 | `tempo` | | beats a minute → |
+| 65 | `accent` | | key force → |
+| 66 | `wait` | | beats → |
+
+Opcodes 60 to 66 are the commands that the piano receives.
+
+## Assembly
+`routine` starts a routine, `name:` is a label, and `#` starts a comment. An instruction is its name
+and then any operand, as in `push -5`, `load v3` or `jump top`. See examples/rolls.asm.
+
+## Pseudocode
+A statement is an assignment, a command such as `fade(v0, 8)`, `if … else if … else`, `while`,
+`do … while`, `loop`, `break`, `continue`, `return`, `goto` or a label. Every name belongs to the
+whole routine, and a `goto` may enter any block. `#` starts a comment.
+
+From the loosest to the tightest, the operators are `or`; `and`; the comparisons; `&`, `|`, `^`, `<<`
+and `>>`; `+` and `-`; `*`, `/` and `%`; and a leading `-`. The sensors, `abs`, `is_zero`, `min` and
+`max` are written as calls.
