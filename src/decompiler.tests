@@ -1,4 +1,5 @@
 // Each test here plays a routine's bytecode and the text that it decompiles to, and compares them.
+import random
 import ./bytecode { Instruction, Shuffle }
 import ./comparison { compare }
 import ./encoder { encode }
@@ -123,6 +124,22 @@ test "every flow of three blocks" {
 test "any flow of seven blocks" (shapes: [u16; 7], pianist: u32) {
   source = List.filled_by(7, i => block_source(i, 7, Int(shapes[i]) % 114)).join("")
   expect_same_commands(routine_of(source), pianist, 500)
+}
+
+// Some shapes are too rare for a short search to find, such as a loop that's tested at the bottom
+// and also has a `continue`. Most of these blocks do some work and then branch.
+test "ten thousand busy flows" {
+  set_time_limit(120s)
+  var rng = random.new(1)
+  for round in 0..10_000 {
+    count = rng.between(4, 8)
+    source = List.filled_by(count, i => {
+      shape = rng.below(2 * (1 + count + count * count))
+      block_source(i, count, if rng.chance(0.7) { shape | 1 } else { shape })
+    })
+
+    expect_same_commands(routine_of(source.join("")), u32(round), 200)
+  }
 }
 
 test "a damaged routine is refused, or else decompiled faithfully" (seed: u32, at: u16, byte: u8) {
