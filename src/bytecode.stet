@@ -4,6 +4,7 @@
 // and a jump's operand is the offset of its target from the start of the routine.
 must not panic
 
+import ./opcodes { instruction_at, size_of }
 import ./operators { Binary, Unary }
 import ./piano { Action, Sensor }
 
@@ -120,6 +121,11 @@ fn list_without_operand() -> List<Instruction?> {
 // Returns the instruction that starts at `at`, and its size. A jump still holds an offset.
 fn read_instruction(bytes: [u8], at: Size) -> (Instruction, Size) {
   require at < bytes.size
+  claim succeeds == (instruction_at(bytes, at) is not none)
+  claim if succeeds {
+    result.0 == instruction_at(bytes, at) and result.1 == size_of(bytes[at])
+  }
+
   claim if succeeds { at < at + result.1 <= bytes.size }
 
   match bytes[at] {
@@ -140,14 +146,6 @@ fn word_operand(bytes: [u8], at: Size) -> u32 {
   bytes.le32(at + 1) else fail Malformed.truncated(at)
 }
 
-spec fn size_of(opcode: u8) -> Int {
-  match opcode {
-    0x01 | 0x02 | 0x03 | 0x09 => 5
-    0x08 | 0x0a | 0x0b => 2
-    else => 1
-  }
-}
-
 spec fn are_laid_end_to_end(bytes: [u8], offsets: [Size], end: Int) -> Bool {
   (offsets.first() else end) == 0 and every i in 0..offsets.size {
     offsets[i] < bytes.size
@@ -155,9 +153,9 @@ spec fn are_laid_end_to_end(bytes: [u8], offsets: [Size], end: Int) -> Bool {
   }
 }
 
-spec fn lands_where_it_says(bytes: [u8], jump: Instruction, at: Size, offsets: [Size]) -> Bool {
-  target = jump.target() else return true
-  target < offsets.size and bytes.le32(at + 1) == offsets[target]
+spec fn is_what_it_says(bytes: [u8], decoded: Instruction, at: Size, offsets: [Size]) -> Bool {
+  target = decoded.target() else return decoded == instruction_at(bytes, at)
+  target < offsets.size and decoded.with_target(offsets[target]) == instruction_at(bytes, at)
 }
 
 // Every byte has to be part of an instruction, even where no path leads.
@@ -165,10 +163,11 @@ pub fn decode(bytes: [u8]) -> Decoded fails Malformed {
   // The instructions follow each other with no gap, and the last one ends where the bytes do.
   claim if succeeds { are_laid_end_to_end(bytes, result.offsets, bytes.size) }
 
-  // Each jump goes to the instruction that starts at the very byte that its operand names.
+  // Each instruction is the one that its bytes name, and each jump goes to the instruction that
+  // starts at the very byte that its operand names.
   claim if succeeds {
     every i in 0..result.offsets.size {
-      lands_where_it_says(bytes, result.instructions[i], result.offsets[i], result.offsets)
+      is_what_it_says(bytes, result.instructions[i], result.offsets[i], result.offsets)
     }
   }
 
@@ -176,9 +175,7 @@ pub fn decode(bytes: [u8]) -> Decoded fails Malformed {
   while at < bytes.size {
     invariant at <= bytes.size and are_laid_end_to_end(bytes, offsets, at)
     invariant instructions.size == offsets.size
-    invariant every i in 0..offsets.size {
-      if instructions[i].target() is some(target) { bytes.le32(offsets[i] + 1) == target }
-    }
+    invariant every i in 0..offsets.size { instructions[i] == instruction_at(bytes, offsets[i]) }
 
     (instruction, size) = read_instruction(bytes, at)
     instructions.push(instruction)
@@ -190,9 +187,7 @@ pub fn decode(bytes: [u8]) -> Decoded fails Malformed {
   for i in 0..instructions.size {
     invariant instructions.size == offsets.size
     invariant every j in i..offsets.size { instructions[j] == with_offsets[j] }
-    invariant every j in 0..i {
-      lands_where_it_says(bytes, instructions[j], offsets[j], offsets)
-    }
+    invariant every j in 0..i { is_what_it_says(bytes, instructions[j], offsets[j], offsets) }
 
     target = instructions[i].target() else continue
     if target >= bytes.size { fail Malformed.jump_outside(offsets[i], target) }
