@@ -19,12 +19,52 @@ Damaged is Shown {
 
 pub fn has_magic(bytes: [u8]) -> Bool { bytes.starts_with(magic) }
 
+// Where the routine after the first `count` starts, going by their sizes, or none if the bytes run
+// out before that.
+spec fn start_after(bytes: [u8], count: Int) -> Int? {
+  claim if result is some(start) { 8 <= start <= bytes.size }
+
+  if count <= 0 {
+    return if bytes.size >= 8 { 8 } else { none }
+  }
+
+  start = try start_after(bytes, count - 1)
+  end = start + 4 + try bytes.le32(start)
+  if end <= bytes.size { end } else { none }
+}
+
+proof fn stays_cut_short(bytes: [u8], count: Int, later: Int) {
+  require count <= later
+  claim if start_after(bytes, count) is none { start_after(bytes, later) is none }
+}
+
+spec fn is_routine(bytes: [u8], index: Int, code: [u8]) -> Bool {
+  start = start_after(bytes, index) else return false
+  end = start_after(bytes, index + 1) else return false
+  bytes.slice(start + 4, end) == code
+}
+
 // Returns each routine's code.
 pub fn unpack(bytes: [u8]) -> List<[u8]> fails Damaged {
+  // An archive is accepted just when its last routine ends where its bytes do.
+  claim succeeds
+    == (bytes.starts_with("ROLL")
+      and bytes.le32(4) is some(count)
+      and start_after(bytes, count) == bytes.size)
+
+  // Each routine is all the bytes between its size and the next one's.
+  claim if succeeds {
+    bytes.le32(4) == result.size and every i in 0..result.size { is_routine(bytes, i, result[i]) }
+  }
+
   if not has_magic(bytes) { fail :not_an_archive }
   count = bytes.le32(4) else fail :not_an_archive
   var routines = List<[u8]>(), at: Size = 8
   for number in 1..=Int(count) {
+    invariant routines.size == number - 1 and start_after(bytes, routines.size) == at
+    invariant every i in 0..routines.size { is_routine(bytes, i, routines[i]) }
+
+    proof stays_cut_short(bytes, number, count)
     size = bytes.le32(at) else fail :truncated(number)
     code = bytes.slice(at + 4, at + 4 + size) else fail :truncated(number)
     routines.push(code)

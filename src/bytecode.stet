@@ -154,21 +154,39 @@ spec fn are_laid_end_to_end(bytes: [u8], offsets: [Size], end: Int) -> Bool {
 }
 
 spec fn is_what_it_says(bytes: [u8], decoded: Instruction, at: Size, offsets: [Size]) -> Bool {
-  target = decoded.target() else return decoded == instruction_at(bytes, at)
-  target < offsets.size and decoded.with_target(offsets[target]) == instruction_at(bytes, at)
+  named = instruction_at(bytes, at) else return false
+  match (decoded, named) {
+    (:jump(index), :jump(offset))
+      | (:jump_if_zero(index), :jump_if_zero(offset))
+      | (:jump_unless_zero(index), :jump_unless_zero(offset)) => offsets.get(index) == offset
+    (:jump(_) | :jump_if_zero(_) | :jump_unless_zero(_), _) => false
+    else => decoded == named
+  }
+}
+
+// The instructions follow each other with no gap, and the last one ends where the bytes do. Each is
+// the one that its bytes name, and each jump goes to the instruction that starts at the very byte
+// that its operand names.
+pub spec fn spells(bytes: [u8], instructions: [Instruction], offsets: [Size]) -> Bool {
+  instructions.size == offsets.size
+    and are_laid_end_to_end(bytes, offsets, bytes.size)
+    and every i in 0..offsets.size { is_what_it_says(bytes, instructions[i], offsets[i], offsets) }
+}
+
+proof fn offsets_rise(bytes: [u8], offsets: [Size], end: Int) {
+  require are_laid_end_to_end(bytes, offsets, end)
+  claim every j in 0..offsets.size {
+    every i in 0..j { offsets[i] < offsets[j] }
+  }
 }
 
 // Every byte has to be part of an instruction, even where no path leads.
 pub fn decode(bytes: [u8]) -> Decoded fails Malformed {
-  // The instructions follow each other with no gap, and the last one ends where the bytes do.
-  claim if succeeds { are_laid_end_to_end(bytes, result.offsets, bytes.size) }
+  claim if succeeds { spells(bytes, result.instructions, result.offsets) }
 
-  // Each instruction is the one that its bytes name, and each jump goes to the instruction that
-  // starts at the very byte that its operand names.
-  claim if succeeds {
-    every i in 0..result.offsets.size {
-      is_what_it_says(bytes, result.instructions[i], result.offsets[i], result.offsets)
-    }
+  // Bytes that spell some instructions are never refused, and never read as any others.
+  claim every meant: Decoded {
+    if spells(bytes, meant.instructions, meant.offsets) { succeeds and result == meant }
   }
 
   var instructions = List<Instruction>(), offsets = List<Size>(), at: Size = 0
@@ -176,6 +194,12 @@ pub fn decode(bytes: [u8]) -> Decoded fails Malformed {
     invariant at <= bytes.size and are_laid_end_to_end(bytes, offsets, at)
     invariant instructions.size == offsets.size
     invariant every i in 0..offsets.size { instructions[i] == instruction_at(bytes, offsets[i]) }
+    invariant every meant: Decoded {
+      if spells(bytes, meant.instructions, meant.offsets) {
+        offsets.is_prefix_of(meant.offsets)
+          and at == (meant.offsets.get(offsets.size) else bytes.size)
+      }
+    }
 
     (instruction, size) = read_instruction(bytes, at)
     instructions.push(instruction)
@@ -183,11 +207,21 @@ pub fn decode(bytes: [u8]) -> Decoded fails Malformed {
     at += size
   }
 
+  proof offsets_rise(bytes, offsets, at)
+  prove every meant: Decoded {
+    if spells(bytes, meant.instructions, meant.offsets) { meant.offsets == offsets }
+  }
+
   spec with_offsets = instructions
   for i in 0..instructions.size {
     invariant instructions.size == offsets.size
     invariant every j in i..offsets.size { instructions[j] == with_offsets[j] }
     invariant every j in 0..i { is_what_it_says(bytes, instructions[j], offsets[j], offsets) }
+    invariant every meant: Decoded {
+      if spells(bytes, meant.instructions, meant.offsets) {
+        every j in 0..i { instructions[j] == meant.instructions[j] }
+      }
+    }
 
     target = instructions[i].target() else continue
     if target >= bytes.size { fail Malformed.jump_outside(offsets[i], target) }

@@ -1,5 +1,5 @@
 // A routine whose bytecode has been checked, so that it can be played or decompiled.
-import ./bytecode { Instruction }
+import ./bytecode { Instruction, spells }
 
 // `depths[i]` is the number of values on the stack before `instructions[i]`, or none if no path
 // leads there.
@@ -8,13 +8,19 @@ pub type Routine {
   pub readonly offsets: List<Size>,
   pub readonly depths: List<Int?>,
 }
-  // The stack starts empty, and every path keeps to `depths`, so no two paths can disagree.
-  claim @depths.size == @instructions.size and @depths.size > 0 and @depths[0] == 0
-  claim every i in 0..@depths.size { leads_on_soundly(@instructions, @depths, i) }
+  claim @offsets.size == @instructions.size and keeps_to(@instructions, @depths)
+
+// The stack starts empty, and every path keeps to `depths`, so no two paths can disagree.
+pub spec fn keeps_to(instructions: [Instruction], depths: [Int?]) -> Bool {
+  depths.size == instructions.size
+    and depths.size > 0
+    and depths[0] == 0
+    and every i in 0..depths.size { leads_on_soundly(instructions, depths, i) }
+}
 
 // If the instruction is reached, it finds its operands, and each way on from it leads to an
 // instruction that expects the depth that it leaves.
-spec fn leads_on_soundly(instructions: [Instruction], depths: [Int?], i: Int) -> Bool {
+pub spec fn leads_on_soundly(instructions: [Instruction], depths: [Int?], i: Int) -> Bool {
   depth = depths[i] else return true
   (takes, leaves) = instructions[i].stack_effect()
   after = depth - takes + leaves
@@ -44,6 +50,18 @@ Refusal is Shown {
 }
 
 pub fn verify(bytes: [u8]) -> Routine fails Refusal {
+  claim never panics
+  claim if succeeds { spells(bytes, result.instructions, result.offsets) }
+
+  // Sound code is never refused.
+  claim every meant: bytecode.Decoded {
+    every sound: List<Int?> {
+      if spells(bytes, meant.instructions, meant.offsets) and keeps_to(meant.instructions, sound) {
+        succeeds
+      }
+    }
+  }
+
   decoded = bytecode.decode(bytes) catch problem { fail Refusal.malformed(problem) }
   depths = stack_depths(decoded.instructions, decoded.offsets)
   Routine { instructions: decoded.instructions, offsets: decoded.offsets, depths }
@@ -52,12 +70,9 @@ pub fn verify(bytes: [u8]) -> Routine fails Refusal {
 // Follows every path from the first instruction, and visits each instruction once.
 fn stack_depths(instructions: [Instruction], offsets: [Size]) -> List<Int?> fails Refusal {
   require offsets.size == instructions.size
-  claim if succeeds {
-    result.size == instructions.size and result.size > 0 and result[0] == 0
-  }
-
-  claim if succeeds {
-    every i in 0..result.size { leads_on_soundly(instructions, result, i) }
+  claim if succeeds { keeps_to(instructions, result) }
+  claim every sound: List<Int?> {
+    if keeps_to(instructions, sound) { succeeds }
   }
 
   var depths: List<Int?> = List.filled(instructions.size, none), unvisited = List<Size>()
@@ -65,6 +80,19 @@ fn stack_depths(instructions: [Instruction], offsets: [Size]) -> List<Int?> fail
   while unvisited.pop() is some(index) {
     invariant every i in 0..depths.size {
       unvisited.has(i) or leads_on_soundly(instructions, depths, i)
+    }
+
+    invariant every i in unvisited { i < depths.size and depths[i] is not none }
+
+    // No instruction adds more than one value, so a depth can't overflow.
+    invariant every i in 0..depths.size {
+      depths[i] is not some(known) or known <= depths.count(other => other is not none)
+    }
+
+    invariant every sound: List<Int?> {
+      if keeps_to(instructions, sound) {
+        every i in 0..depths.size { depths[i] is none or depths[i] == sound[i] }
+      }
     }
 
     depth = depths[index] else panic("an instruction gets its depth before it's visited")
