@@ -51,6 +51,10 @@ fn Problems.report(edit self, number: Int, problem: Str) {
   io.print_error("pianola: routine {number}: {problem}")
 }
 
+fn Problems.exit_code(self) -> u8 {
+  if @has_any { 1 } else { 0 }
+}
+
 // Calls `handle` with each routine that's sound and its number, and reports the others.
 fn for_each_routine(input: [u8], handle: fn(edit Problems, Int, Routine)) -> Problems {
   var problems = Problems {}
@@ -99,10 +103,11 @@ fn play(input: [u8], playing: Playing) -> Problems {
   problems
 }
 
-fn check(input: [u8], playing: Playing) -> Problems {
+// `pseudocode_of` is the decompiler. It's a parameter so that a test can pass one that's wrong.
+fn check(input: [u8], playing: Playing, pseudocode_of: fn(Routine, Int) -> Text) -> Problems {
   var ended = 0, stopped = 0
   found = for_each_routine(input, (edit problems, number, verified) => {
-    recovered = recompiler.recompile(decompiler.decompile(verified, number)) catch mistake {
+    recovered = recompiler.recompile(pseudocode_of(verified, number)) catch mistake {
       panic("the decompiler wrote pseudocode that can't be read: {mistake}")
     }
 
@@ -146,13 +151,16 @@ fn run(command: Command) -> Problems {
   match command {
     :decompile(file) => decompile(read(file))
     :play(file, playing) => play(read(file), playing)
-    :check(file, playing) => check(read(file), playing)
+    :check(file, playing) => check(read(file), playing, decompiler.decompile)
     :assemble(file) => write_archive(assemble(read(file)))
     :generate(generating) => write_archive(generate(generating))
   }
 }
 
 fn main() -> u8 {
+  // A comparison that finds a difference never ends in success.
+  claim if comparison.compare returned :different { result != 0 }
+
   options = cli.read<Options>("pianola") catch e { return cli.report(e) }
   problems = run(options.command) catch e {
     return match e {
@@ -161,5 +169,5 @@ fn main() -> u8 {
     }
   }
 
-  if problems.has_any { 1 } else { 0 }
+  problems.exit_code()
 }

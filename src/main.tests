@@ -42,6 +42,30 @@ test "check counts the routines that end apart from those that were stopped" wit
   })
 }
 
+// Runs `check` with a decompiler that gets one command wrong.
+fn check_with_a_slip() -> u8 {
+  problems = check(io.read("rolls"), Playing { steps: 50 }, (verified, number) => {
+    decompiler.decompile(verified, number).replace("sustain(", "soft(")
+  }) catch _ {
+    return 2
+  }
+
+  problems.exit_code()
+}
+
+test "check reports each routine whose pseudocode differs, and doesn't count it" with scenarios {
+  scenarios.run(check_with_a_slip, autostart: false, () => {
+    differing = "routine beat sustain end routine a: beat sustain jump a"
+    write_file("rolls", assemble("{differing} routine beat soft end"))
+    expect run_command("") == CommandResult {
+      exit_code: 1,
+      stdout: "the same to the end: 1\n",
+      stderr: "pianola: routine 1: the pseudocode sends different commands\n"
+        + "pianola: routine 2: the pseudocode sends different commands\n",
+    }
+  })
+}
+
 test "play says when it stops a routine that hasn't ended" with scenarios {
   with_rolls("routine a: push 1 wait jump a", () => {
     expect run_command("play rolls --steps 5") == CommandResult {
