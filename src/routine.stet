@@ -1,5 +1,6 @@
 // A routine whose bytecode has been checked, so that it can be played or decompiled.
 import ./bytecode { Instruction, spells }
+import ./model { Machine, played }
 
 // `depths[i]` is the number of values on the stack before `instructions[i]`, or none if no path
 // leads there.
@@ -28,6 +29,26 @@ pub spec fn leads_on_soundly(instructions: [Instruction], depths: [Int?], i: Int
     and (instructions[i].target() is not some(target)
       or (target < depths.size and depths[target] == after))
     and (not instructions[i].falls_through() or (i + 1 < depths.size and depths[i + 1] == after))
+}
+
+// The table that `depths` is worked out from says what each instruction really takes and leaves.
+pub proof fn stack_effect_is_right(instruction: Instruction, machine: Machine) {
+  spec effect = instruction.stack_effect()
+  claim match machine.perform(instruction) {
+    some(after) => machine.stack.size >= effect.0
+      and after.stack.size == machine.stack.size - effect.0 + effect.1
+    none => machine.stack.size < effect.0
+  }
+}
+
+// However long a routine is played, it never takes more than the stack has or leaves its code, and
+// the stack has the same depth each time that it gets to the same instruction.
+pub proof fn plays_soundly(routine: Routine, pianist: u32, steps: Int) {
+  claim played(routine.instructions, pianist, steps) is some(run)
+    and (run.next is not some(index)
+      or routine.depths.get(index) == some(some(run.machine.stack.size)))
+
+  if steps > 0 { plays_soundly(routine, pianist, steps - 1) }
 }
 
 // Each `at` is the offset of an instruction.
