@@ -1,5 +1,6 @@
 // What a branch tests. A condition can always be negated without writing `not`.
 import ./expression { Expression }
+import ./meaning { State }
 import ./operators { Binary }
 
 pub table Relation | operator: Binary {
@@ -35,6 +36,8 @@ pub type Condition =
 
 // Returns the condition that `value` isn't zero.
 pub fn is_nonzero(value: Expression) -> Condition {
+  claim every state: State { state.meets(result) == (state.evaluate(value) != 0) }
+
   if value is :unary(:is_zero, operand) { return is_nonzero(operand).negated() }
   if value is :binary(operator, left, right) {
     if Relation.all.first_where(relation => relation.operator == operator) is some(relation) {
@@ -46,6 +49,8 @@ pub fn is_nonzero(value: Expression) -> Condition {
 }
 
 pub fn Condition.negated(self) -> Condition {
+  claim every state: State { state.meets(result) == not state.meets(self) }
+
   match self {
     :compare(relation, left, right) => :compare(relation.opposite(), left, right)
     :both(left, right) => :either(left.negated(), right.negated())
