@@ -7,6 +7,11 @@ import ./trace { Statement }
 
 pub spec data State { world: World, slots: Cells, temporaries: Cells }
 
+// Whether two states differ in nothing but their temporaries.
+pub spec fn State.is_like(self, other: State) -> Bool {
+  identical(@world, other.world) and identical(@slots, other.slots)
+}
+
 pub spec fn State.get(self, place: Place) -> i32 {
   match place {
     :variable(number) => @world.variables.get(number)

@@ -5,9 +5,13 @@
 // - it's used more than once, since copying it could double the output at each step
 // - something that it reads changes before it's used, or
 // - it has grown too long to read.
+part proofs/trace
+
 import ./expression { Expression, Place }
+import ./meaning { State }
 import ./operators { Binary, Unary }
 import ./piano { Action, Sensor }
+import ./replay { Replay, fits, is_well_formed, replay, value_is_kept }
 
 // The index in a trace of the step that computes a value.
 pub type Value = Size
@@ -56,8 +60,19 @@ fn Step.is_effect(self) -> Bool { self is :assign(_, _) | :send(_, _, _) | :test
 
 // A use by a value that's never needed itself doesn't count.
 fn count_uses(trace: [Step]) -> List<Int> {
+  proved require is_well_formed(trace)
+  claim result.size == trace.size and every count in result { count >= 0 }
+  claim every i in 0..trace.size {
+    if is_needed(trace, result, i) { counts_operands(trace[i], result) }
+  }
+
   var uses = List.filled(trace.size, 0)
   for index, step in reverse trace {
+    invariant uses.size == trace.size and every count in uses { count >= 0 }
+    invariant every i in index..trace.size {
+      if is_needed(trace, uses, i) { counts_operands(trace[i], uses) }
+    }
+
     if step.is_effect() or uses[index] > 0 { step.for_each_operand(value => uses[value] += 1) }
   }
 
@@ -69,6 +84,11 @@ type Changes { assigned: Map<Place, Size> = Map(), sent: Size? = none }
 
 // Whether writing the value out now might give something other than what the bytecode computed.
 fn Changes.outdate(self, value: Value, trace: [Step], is_named: [Bool]) -> Bool {
+  proved require is_well_formed(trace) and is_named.size == trace.size
+  claim every at: Size {
+    if not result and value < at and @cover(trace, at) { is_fresh(value, at, trace, is_named) }
+  }
+
   if is_named[value] { return false }
   match trace[value] {
     :read(place) => @assigned.get(place) is some(index) and index > value
@@ -82,16 +102,43 @@ fn Changes.outdate(self, value: Value, trace: [Step], is_named: [Bool]) -> Bool 
 }
 
 fn choose_named(trace: [Step]) -> List<Bool> {
+  proved require is_well_formed(trace)
+  claim result.size == trace.size
+  claim every i in 0..trace.size {
+    if trace[i].is_effect() or result[i] { has_fresh_operands(i, trace, result) }
+  }
+
   uses = count_uses(trace)
   var is_named = List.filled(trace.size, false), terms = List.filled(trace.size, 1)
   var changes = Changes {}
   for index, step in trace {
+    invariant is_named.size == trace.size and changes.cover(trace, index)
+    invariant every i in 0..trace.size {
+      if is_named[i] { i < index and is_needed(trace, uses, i) }
+    }
+
+    invariant every i in 0..index {
+      if is_needed(trace, uses, i) { has_fresh_operands(i, trace, is_named) }
+    }
+
     if not step.is_effect() and uses[index] == 0 { continue }
+    spec at_first = is_named
     step.for_each_operand(operand => {
+      spec before = is_named
       if changes.outdate(operand, trace, is_named) { is_named[operand] = true }
+      prove is_fresh(operand, index, trace, is_named)
+      prove every value: Value {
+        if is_fresh(value, index, trace, before) { is_fresh(value, index, trace, is_named) }
+      } by {
+        stays_fresh(value, index, trace, before, is_named)
+      }
+
       terms[index] += if is_named[operand] { 1 } else { terms[operand] }
     })
 
+    proof more_names_do_no_harm(trace, at_first, is_named)
+    prove has_fresh_operands(index, trace, is_named)
+    spec with_operands = is_named
     match step {
       :assign(place, _) => changes.assigned[place] = index
       :send(_, _, _) => changes.sent = index
@@ -99,6 +146,8 @@ fn choose_named(trace: [Step]) -> List<Bool> {
         is_named[index] = uses[index] > 1 or terms[index] > max_terms
       :number(_) | :read(_) | :test(_) => {}  // A number or a place is as short as any name.
     }
+
+    proof more_names_do_no_harm(trace, with_operands, is_named)
   }
 
   is_named
@@ -106,6 +155,11 @@ fn choose_named(trace: [Step]) -> List<Bool> {
 
 // Returns the value's name if it has been given one, and otherwise the computation.
 fn expression_for(value: Value, trace: [Step], names: [Place?]) -> Expression {
+  proved require is_well_formed(trace) and names.size == trace.size
+  claim every state: State {
+    state.evaluate(result) == written_value(value, trace, names, state)
+  }
+
   if names[value] is some(name) { return :read(name) }
   match trace[value] {
     :number(number) => :number(number)
@@ -118,12 +172,60 @@ fn expression_for(value: Value, trace: [Step], names: [Place?]) -> Expression {
   }
 }
 
+// Whether `tested`, in this state, has the value that the trace ends by testing, if it does.
+pub spec fn gives_test(tested: Expression?, state: State, trace: [Step], start: State) -> Bool {
+  some(:test(value)) = trace.last() else return tested is none
+  tested is some(written) and state.evaluate(written) == replay(trace, start).value(value)
+}
+
 // `temporaries` counts the names that the routine has used so far.
 pub fn write(trace: [Step], edit temporaries: Size) -> Written {
+  proved require is_well_formed(trace)
+
+  // Whatever the places hold at first, the statements do just what the trace does.
+  claim every start: State {
+    start.after(result.statements).is_like(replay(trace, start).state)
+  }
+
+  claim every start: State {
+    gives_test(result.tested, start.after(result.statements), trace, start)
+  }
+
   is_named = choose_named(trace)
   var names: List<Place?> = List.filled(trace.size, none)
   var statements = List<Statement>(), tested: Expression? = none
   for index, step in trace {
+    invariant are_named(names, is_named, trace, index)
+    invariant every name in names {
+      name is none or (name is some(:temporary(number)) and number <= temporaries)
+    }
+
+    invariant every start: State {
+      is_in_step(start.after(statements), replay(trace[..index], start), names)
+    }
+
+    invariant every start: State {
+      gives_test(tested, start.after(statements), trace[..index], start)
+    }
+
+    prove every start: State {
+      if step.is_effect() or is_named[index] {
+        has_right_operands(
+          step,
+          replay(trace[..index], start),
+          trace,
+          names,
+          start.after(statements),
+        )
+      }
+    } by {
+      fresh_operands_are_right(index, trace, is_named, names, start, start.after(statements))
+    }
+
+    prove every start: State {
+      identical(replay(trace[..index + 1], start), replay(trace[..index], start).then(step))
+    }
+
     match step {
       :assign(place, value) => statements.push(:assign(place, expression_for(value, trace, names)))
       :send(action, first, second) => statements.push(
