@@ -10,6 +10,9 @@ pub type Routine {
   pub readonly depths: List<Int?>,
 }
   claim @offsets.size == @instructions.size and keeps_to(@instructions, @depths)
+  claim every i in 0..@depths.size {
+    @depths[i] is none or has_a_way_in(@instructions, @depths, i)
+  }
 
 // The stack starts empty, and every path keeps to `depths`, so no two paths can disagree.
 pub spec fn keeps_to(instructions: [Instruction], depths: [Int?]) -> Bool {
@@ -29,6 +32,16 @@ pub spec fn leads_on_soundly(instructions: [Instruction], depths: [Int?], i: Int
     and (instructions[i].target() is not some(target)
       or (target < depths.size and depths[target] == after))
     and (not instructions[i].falls_through() or (i + 1 < depths.size and depths[i + 1] == after))
+}
+
+// Whether an instruction is the first, or one that has a depth falls or jumps into it.
+pub spec fn has_a_way_in(instructions: [Instruction], depths: [Int?], i: Int) -> Bool {
+  0 <= i < instructions.size == depths.size
+    and (i == 0
+      or (depths[i - 1] is not none and instructions[i - 1].falls_through())
+      or any from in 0..depths.size {
+        depths[from] is not none and instructions[from].target() == i
+      })
 }
 
 // The table that `depths` is worked out from says what each instruction really takes and leaves.
@@ -92,6 +105,10 @@ pub fn verify(bytes: [u8]) -> Routine fails Refusal {
 fn stack_depths(instructions: [Instruction], offsets: [Size]) -> List<Int?> fails Refusal {
   require offsets.size == instructions.size
   claim if succeeds { keeps_to(instructions, result) }
+  claim if succeeds {
+    every i in 0..result.size { result[i] is none or has_a_way_in(instructions, result, i) }
+  }
+
   claim every sound: List<Int?> {
     if keeps_to(instructions, sound) { succeeds }
   }
@@ -101,6 +118,10 @@ fn stack_depths(instructions: [Instruction], offsets: [Size]) -> List<Int?> fail
   while unvisited.pop() is some(index) {
     invariant every i in 0..depths.size {
       unvisited.has(i) or leads_on_soundly(instructions, depths, i)
+    }
+
+    invariant every i in 0..depths.size {
+      depths[i] is none or has_a_way_in(instructions, depths, i)
     }
 
     invariant every i in unvisited { i < depths.size and depths[i] is not none }
