@@ -2,10 +2,15 @@
 //
 // Between blocks, the value at depth n lives in slot n. Every path agrees about the depth, so they
 // all agree about the slots.
+part proofs/lift
+
 import ./blocks { Span, Split }
 import ./bytecode { Instruction }
 import ./condition
 import ./flow { Block, Exit, Flow }
+import ./meaning { State }
+import ./model { Machine }
+import ./replay { Replay, fits, replay }
 import ./routine { Routine }
 import ./trace { Step, Value }
 
@@ -14,19 +19,55 @@ import ./trace { Step, Value }
 type Stack { untouched: Size, top: List<Value> = [], trace: List<Step> = [] }
 
 fn Stack.record(edit self, step: Step) -> ignorable Value {
+  claim @trace == old @trace + [step] and result == old @trace.size
+  claim @top == old @top and @untouched == old @untouched
+  claim every start: State {
+    identical(replay(@trace, start), replay(old @trace, start).then(step))
+  }
+
+  claim every start: State {
+    if (old self).is_open() { @held(start) == (old self).held(start) }
+  }
+
   @trace.push(step)
   @trace.size - 1
 }
 
 fn Stack.push(edit self, step: Step) {
+  proved require @is_open() and fits(step, @trace.size) and not step.is_effect()
+  claim @is_open() and @trace == old @trace + [step]
+  claim every start: State {
+    identical(replay(@trace, start).state, replay(old @trace, start).state)
+      and @held(start) == (old self).held(start) + [replay(old @trace, start).compute(step)]
+  }
+
   value = @record(step)
   @top.push(value)
 }
 
-fn Stack.pop(edit self) -> Value { @top.pop() else panic("operands are touched first") }
+fn Stack.pop(edit self) -> Value {
+  proved require @is_open()
+  claim @is_open() and @trace == old @trace and result < @trace.size
+  claim every start: State {
+    (old self).held(start) == @held(start) + [replay(@trace, start).value(result)]
+  }
+
+  @top.pop() else panic("operands are touched first")
+}
 
 fn Stack.touch(edit self, count: Size) {
+  proved require @is_open() and sets_no_slot(@trace)
+  claim @is_open() and sets_no_slot(@trace) and @top.size >= count
+  claim every start: State { identical(@machine(start), (old self).machine(start)) }
+
   while @top.size < count {
+    invariant @is_open() and sets_no_slot(@trace)
+    invariant every start: State { identical(@machine(start), (old self).machine(start)) }
+
+    prove every start: State { identical(replay(@trace, start).state.slots, start.slots) } by {
+      slots_are_kept(@trace, start)
+    }
+
     @untouched -= 1
     value = @record(:read(:slot(@untouched)))
     @top.insert(0, value)
@@ -34,6 +75,12 @@ fn Stack.touch(edit self, count: Size) {
 }
 
 fn Stack.run(edit self, instruction: Instruction) {
+  proved require @is_open() and sets_no_slot(@trace)
+  claim @is_open() and sets_no_slot(@trace)
+  claim every start: State {
+    identical(before_leaving((old self).machine(start), instruction), some(@machine(start)))
+  }
+
   @touch(instruction.stack_effect().0)
   match instruction {
     :end | :jump(_) | :jump_if_zero(_) | :jump_unless_zero(_) => {}  // `leave` handles these.

@@ -12,6 +12,12 @@ pub spec fn Cells.set(self, number: Size, value: i32) -> Cells {
   Cells { values: @values.with_entry(number, value) }
 }
 
+pub spec fn Cells.first(self, count: Size) -> [i32] {
+  claim result.size == count and every number in 0..count { result[number] == @get(number) }
+
+  if count == 0 { [] } else { @first(count - 1) + [@get(count - 1)] }
+}
+
 // The variables, and the commands that the piano has been sent.
 pub spec data World { pianist: u32, variables: Cells, sent: List<Command> }
 

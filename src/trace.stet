@@ -56,7 +56,7 @@ fn Step.for_each_operand(self, visit: fn(Value)) {
   }
 }
 
-fn Step.is_effect(self) -> Bool { self is :assign(_, _) | :send(_, _, _) | :test(_) }
+pub fn Step.is_effect(self) -> Bool { self is :assign(_, _) | :send(_, _, _) | :test(_) }
 
 // A use by a value that's never needed itself doesn't count.
 fn count_uses(trace: [Step]) -> List<Int> {
