@@ -10,7 +10,7 @@ import ./condition
 import ./flow { Block, Exit, Flow }
 import ./meaning { State }
 import ./model { Machine }
-import ./replay { Replay, fits, replay }
+import ./replay { Replay, fits, is_well_formed, replay }
 import ./routine { Routine }
 import ./trace { Step, Value }
 
@@ -118,11 +118,52 @@ fn Stack.run(edit self, instruction: Instruction) {
 // Puts the touched values in their slots, and returns the slot that each went to. If one
 // assignment spoils a later one's value, as in a swap, the trace names that value first.
 fn Stack.save(edit self) -> Map<Value, Size> {
+  proved require @is_open() and sets_no_slot(@trace)
+  claim @is_open() and @trace.size >= old @trace.size
+  claim every start: State {
+    only_saves(replay(@trace, start), replay(old @trace, start))
+      and replay(@trace, start).state.slots.start_with((old self).held(start))
+      and are_saved(result, replay(@trace, start))
+  }
+
+  prove every start: State { identical(replay(@trace, start).state.slots, start.slots) } by {
+    slots_are_kept(@trace, start)
+  }
+
   var saved = Map<Value, Size>()
   for height, value in @top {
+    invariant @is_open() and (old @trace).is_prefix_of(@trace)
+    invariant every _, slot in saved { slot < @untouched + height }
+    invariant every start: State { only_saves(replay(@trace, start), replay(old @trace, start)) }
+    invariant every start: State { are_saved(saved, replay(@trace, start)) }
+    invariant every start: State {
+      replay(@trace, start).state.slots.start_with((old self).held(start)[..@untouched + height])
+    }
+
+    invariant every start: State {
+      every slot: Size {
+        if slot >= @untouched + height {
+          replay(@trace, start).state.slots.get(slot) == start.slots.get(slot)
+        }
+      }
+    }
+
+    prove every start: State {
+      if @trace[value] is :read(:slot(from)) {
+        replay(old @trace, start).value(value) == start.slots.get(from)
+      }
+    } by {
+      slot_reads_are_first(old @trace, start)
+    }
+
     slot = @untouched + height
     if @trace[value] == :read(:slot(slot)) { continue }
+    spec earlier = @trace
     @trace.push(:assign(:slot(slot), value))
+    prove every start: State {
+      identical(replay(@trace, start), replay(earlier, start).then(:assign(:slot(slot), value)))
+    }
+
     saved[value] = slot
   }
 
@@ -132,9 +173,29 @@ fn Stack.save(edit self) -> Map<Value, Size> {
 // A counter that's kept on the stack is usually tested just as it's saved. Rewriting the test to
 // read the slot spares the counter a second name. This only looks `levels` operators deep.
 fn Stack.through_slots(edit self, value: Value, saved: Map<Value, Size>, levels: Int) -> Value {
+  proved require @is_open() and value < @trace.size
+  claim @is_open() and result < @trace.size and @trace.size >= old @trace.size
+  claim every start: State {
+    only_computes(replay(@trace, start), replay(old @trace, start))
+  }
+
+  claim every start: State {
+    if are_saved(saved, replay(old @trace, start)) {
+      replay(@trace, start).value(result) == replay(old @trace, start).value(value)
+    }
+  }
+
   if saved.get(value) is some(slot) { return @record(:read(:slot(slot))) }
   if levels == 0 { return value }
   step = @trace[value]
+  prove every start: State {
+    if step is :unary(_, _) | :binary(_, _, _) {
+      replay(@trace, start).value(value) == replay(@trace, start).compute(step)
+    }
+  } by {
+    operator_is_kept(@trace, start, value)
+  }
+
   rewritten: Step = match step {
     :unary(operator, operand) => :unary(operator, @through_slots(operand, saved, levels - 1))
     :binary(operator, left, right) => {
@@ -149,6 +210,10 @@ fn Stack.through_slots(edit self, value: Value, saved: Map<Value, Size>, levels:
 
 // Ends the block, whose last instruction is `last`.
 fn Stack.leave(edit self, last: Instruction) {
+  proved require @is_open() and sets_no_slot(@trace)
+  claim is_well_formed(@trace)
+  claim every start: State { hands_over(@trace, start, (old self).machine(start), last) }
+
   match last {
     :end => {}
     :jump_if_zero(_) | :jump_unless_zero(_) => {

@@ -18,6 +18,10 @@ pub spec fn Cells.first(self, count: Size) -> [i32] {
   if count == 0 { [] } else { @first(count - 1) + [@get(count - 1)] }
 }
 
+pub spec fn Cells.start_with(self, values: [i32]) -> Bool {
+  every i in 0..values.size { Size.of(i) is some(number) and @get(number) == values[i] }
+}
+
 // The variables, and the commands that the piano has been sent.
 pub spec data World { pianist: u32, variables: Cells, sent: List<Command> }
 

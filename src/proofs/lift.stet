@@ -42,3 +42,57 @@ proof fn slots_are_kept(trace: [Step], start: State) {
 
   if not trace.is_empty() { slots_are_kept(trace[..trace.size - 1], start) }
 }
+
+// An operator's result is worked out from its operands' values, however much later one looks.
+proof fn operator_is_kept(trace: [Step], start: State, value: Value) {
+  require value < trace.size and fits(trace[value], value)
+
+  spec replayed = replay(trace, start)
+  claim if trace[value] is :unary(_, _) | :binary(_, _, _) {
+    replayed.value(value) == replayed.compute(trace[value])
+  }
+
+  if value < trace.size - 1 { operator_is_kept(trace[..trace.size - 1], start, value) }
+}
+
+// Until the stack is saved, reading a slot gives what it held when the block was entered.
+proof fn slot_reads_are_first(trace: [Step], start: State) {
+  require sets_no_slot(trace)
+  claim every value in 0..trace.size {
+    if trace[value] is :read(:slot(slot)) {
+      replay(trace, start).values[value] == start.slots.get(slot)
+    }
+  }
+
+  if not trace.is_empty() {
+    slot_reads_are_first(trace[..trace.size - 1], start)
+    slots_are_kept(trace[..trace.size - 1], start)
+  }
+}
+
+// Each of these values is in the slot that's given for it.
+spec fn are_saved(saved: Map<Value, Size>, replayed: Replay) -> Bool {
+  every value, slot in saved { replayed.values.get(value) == replayed.state.slots.get(slot) }
+}
+
+// Whether the later steps only added values and set slots.
+spec fn only_saves(later: Replay, earlier: Replay) -> Bool {
+  earlier.values.is_prefix_of(later.values) and identical(later.state.world, earlier.state.world)
+}
+
+// Whether the later steps only added values.
+spec fn only_computes(later: Replay, earlier: Replay) -> Bool {
+  earlier.values.is_prefix_of(later.values) and identical(later.state, earlier.state)
+}
+
+// The trace leaves the machine's stack in the slots, apart from a branch's value, which it tests.
+spec fn hands_over(trace: [Step], start: State, machine: Machine, last: Instruction) -> Bool {
+  replayed = replay(trace, start)
+  identical(replayed.state.world, machine.world) and match last {
+    :end => true
+    :jump_if_zero(_) | :jump_unless_zero(_) => trace.last() is some(:test(value))
+      and machine.peek(0) == replayed.value(value)
+      and replayed.state.slots.start_with(machine.stack[..machine.stack.size - 1])
+    else => replayed.state.slots.start_with(machine.stack)
+  }
+}
