@@ -4,14 +4,14 @@
 // all agree about the slots.
 part proofs/lift
 
-import ./blocks { Span, Split }
+import ./blocks { Span, Split, is_straight, names_starts }
 import ./bytecode { Instruction }
 import ./condition
 import ./flow { Block, Exit, Flow }
-import ./meaning { State }
-import ./model { Machine }
+import ./meaning { Count, State, Walk, have_sent_the_same, plays_alike, walked }
+import ./model { Machine, Run, fresh_world, played, playing_goes_on }
 import ./replay { Replay, fits, is_well_formed, replay }
-import ./routine { Routine }
+import ./routine { Routine, plays_soundly }
 import ./trace { Step, Value }
 
 // `top` has just the values that the block has touched. The `untouched` ones below it stay in
@@ -227,9 +227,33 @@ fn Stack.leave(edit self, last: Instruction) {
 }
 
 fn lift_block(routine: Routine, split: Split, span: Span, edit temporaries: Size) -> Block {
+  proved require is_straight(routine, span) and names_starts(split.block_at, split.spans)
+  claim every start: State { does_as(result, span, routine, split.spans, start) }
+
   var stack = Stack { untouched: routine.depths[span.first] else panic("a block is reachable") }
-  for instruction in routine.instructions[span.first..span.end] { stack.run(instruction) }
+  spec depth = stack.untouched
+  instructions = routine.instructions[span.first..span.end]
+  for at, instruction in instructions {
+    invariant stack.is_open() and sets_no_slot(stack.trace)
+    invariant every start: State {
+      identical(worked(entered(start, depth), instructions[..at]), some(stack.machine(start)))
+    }
+
+    stack.run(instruction)
+  }
+
   last = routine.instructions[span.end - 1]
+  prove every start: State {
+    Run { machine: entered(start, depth), next: span.first }.after(
+      routine.instructions,
+      instructions.size - 1,
+    ) is some(run)
+      and run.next == span.end - 1
+      and identical(before_leaving(run.machine, last), some(stack.machine(start)))
+  } by {
+    runs_straight(routine, span, entered(start, depth), instructions.size - 1)
+  }
+
   stack.leave(last)
 
   written = trace.write(stack.trace, edit temporaries)
@@ -247,13 +271,35 @@ fn lift_block(routine: Routine, split: Split, span: Span, edit temporaries: Size
 }
 
 pub fn lift(routine: Routine) -> Flow {
+  // For any pianist, and however long they play, the blocks send the commands that the routine
+  // does.
+  claim every start: State {
+    every count: Count {
+      plays_alike(result.blocks, routine.instructions, start, count)
+    }
+  }
+
   split = blocks.split(routine)
   var lifted = List<Block>(), temporaries: Size = 0
-  for span in split.spans {
+  for at, span in split.spans {
+    invariant lifted.size == at
+    invariant every i in 0..at {
+      every start: State {
+        does_as(lifted[i], split.spans[i], routine, split.spans, start)
+      }
+    }
+
     lifted.push(lift_block(routine, split, span, edit temporaries))
   }
 
   // The finish never gets a label, so its offset isn't used.
   lifted.push(Block { offset: 0, statements: [], exit: :finish })
+  prove is_lifted(lifted, routine, split.spans)
+  prove every start: State {
+    every count: Count { plays_alike(lifted, routine.instructions, start, count) }
+  } by {
+    lifted_plays_alike(lifted, routine, split.spans, start, count)
+  }
+
   Flow { blocks: lifted }
 }

@@ -108,3 +108,17 @@ pub spec fn played(instructions: [Instruction], pianist: u32, steps: Int) -> Run
 
   (try played(instructions, pianist, steps - 1)).step(instructions)
 }
+
+pub spec fn Run.after(self, instructions: [Instruction], steps: Int) -> Run? {
+  if steps <= 0 { return self }
+  (try @after(instructions, steps - 1)).step(instructions)
+}
+
+pub proof fn playing_goes_on(instructions: [Instruction], pianist: u32, steps: Int, more: Int) {
+  require steps >= 0, more >= 0
+  claim if played(instructions, pianist, steps) is some(run) {
+    identical(played(instructions, pianist, steps + more), run.after(instructions, more))
+  }
+
+  if more > 0 { playing_goes_on(instructions, pianist, steps, more - 1) }
+}

@@ -96,3 +96,116 @@ spec fn hands_over(trace: [Step], start: State, machine: Machine, last: Instruct
     else => replayed.state.slots.start_with(machine.stack)
   }
 }
+
+spec fn worked(machine: Machine, instructions: [Instruction]) -> Machine? {
+  last = instructions.last() else return machine
+  before_leaving(try worked(machine, instructions[..instructions.size - 1]), last)
+}
+
+// The machine whose stack is in the first `depth` slots.
+spec fn entered(start: State, depth: Size) -> Machine {
+  Machine { stack: start.slots.first(depth), world: start.world }
+}
+
+proof fn runs_straight(routine: Routine, span: Span, machine: Machine, count: Int) {
+  require is_straight(routine, span), 0 <= count < span.end - span.first
+  claim if worked(machine, routine.instructions[span.first..span.first + count]) is some(later) {
+    identical(
+      Run { machine, next: span.first }.after(routine.instructions, count),
+      some(Run { machine: later, next: span.first + count }),
+    )
+  }
+
+  if count > 0 { runs_straight(routine, span, machine, count - 1) }
+}
+
+// The run and the walk have sent the same commands and set the same variables. Either both have
+// ended, or both are at the start of the same block, with the run's stack in the slots.
+spec fn correspond(run: Run, walk: Walk, spans: [Span]) -> Bool {
+  identical(run.machine.world, walk.state.world) and match run.next {
+    none => walk.block == spans.size
+    some(index) => walk.block < spans.size
+      and spans[walk.block].first == index
+      and walk.state.slots.start_with(run.machine.stack)
+  }
+}
+
+// From this state, the block does what the span's instructions do.
+spec fn does_as(block: Block, span: Span, routine: Routine, spans: [Span], start: State) -> Bool {
+  some(some(known)) = routine.depths.get(span.first) else return false
+  depth = Size.of(known) else return false
+  at_first = Run { machine: entered(start, depth), next: span.first }
+  run = at_first.after(routine.instructions, span.end - span.first) else return false
+  state = start.after(block.statements)
+  next = state.follow(block.exit) else return false
+  correspond(run, Walk { state, block: next }, spans)
+}
+
+spec fn is_lifted(blocks: [Block], routine: Routine, spans: [Span]) -> Bool {
+  spans.size > 0
+    and spans[0].first == 0
+    and blocks.size == spans.size + 1
+    and blocks[spans.size].statements.is_empty()
+    and blocks[spans.size].exit is :finish
+    and every i in 0..spans.size {
+      spans[i].first < spans[i].end
+        and every start: State { does_as(blocks[i], spans[i], routine, spans, start) }
+    }
+}
+
+// How many instructions the first `count` blocks of a walk stand for.
+spec fn steps_in(blocks: [Block], spans: [Span], start: State, count: Int) -> Int {
+  claim result >= count and result >= 0
+
+  if count <= 0 { return 0 }
+  earlier = steps_in(blocks, spans, start, count - 1)
+  walk = walked(blocks, start, count - 1) else return earlier + 1
+  span = spans.get(walk.block) else return earlier + 1
+  earlier + max(span.end - span.first, 1)
+}
+
+proof fn walk_follows_run(
+  blocks: [Block],
+  routine: Routine,
+  spans: [Span],
+  start: State,
+  count: Int,
+) {
+  require is_lifted(blocks, routine, spans),
+    identical(start.world, fresh_world(start.world.pianist))
+  claim walked(blocks, start, count) is some(walk)
+    and played(routine.instructions, start.world.pianist, steps_in(blocks, spans, start, count))
+      is some(run)
+    and correspond(run, walk, spans)
+
+  if count > 0 {
+    walk_follows_run(blocks, routine, spans, start, count - 1)
+    spec steps = steps_in(blocks, spans, start, count - 1)
+    plays_soundly(routine, start.world.pianist, steps)
+    if walked(blocks, start, count - 1) is some(walk) and spans.get(walk.block) is some(span) {
+      playing_goes_on(routine.instructions, start.world.pianist, steps, span.end - span.first)
+      prove does_as(blocks[walk.block], span, routine, spans, walk.state)
+      if played(routine.instructions, start.world.pianist, steps) is some(run)
+          and Size.of(run.machine.stack.size) is some(depth) {
+        prove identical(run.machine, entered(walk.state, depth))
+      }
+    }
+  }
+}
+
+proof fn lifted_plays_alike(
+  blocks: [Block],
+  routine: Routine,
+  spans: [Span],
+  start: State,
+  count: Count,
+) {
+  require is_lifted(blocks, routine, spans)
+  claim plays_alike(blocks, routine.instructions, start, count)
+
+  if identical(start.world, fresh_world(start.world.pianist)) {
+    walk_follows_run(blocks, routine, spans, start, count.value)
+    spec steps = Count { value: steps_in(blocks, spans, start, count.value) }
+    prove have_sent_the_same(blocks, routine.instructions, start, count, steps)
+  }
+}
