@@ -2,6 +2,7 @@
 // is the finish, which is empty, and which every `end` jumps to.
 import graph
 import ./condition { Condition }
+import ./course { Source, count_edges }
 import ./trace { Statement }
 
 pub type Exit = finish | jump(Size) | branch(Condition, if_true: Size, if_false: Size)
@@ -9,7 +10,10 @@ pub type Exit = finish | jump(Size) | branch(Condition, if_true: Size, if_false:
 // `offset` is where the block starts in the bytecode.
 pub data Block { offset: Size, statements: List<Statement>, exit: Exit }
 
-pub data Flow { blocks: List<Block> }
+pub data Flow {
+  blocks: List<Block>,
+  source: ProofOnly<Source> = proof_only(Source { instructions: [], spans: [] }),
+}
 
 pub fn Flow.finish(self) -> Size { @blocks.size - 1 }
 
@@ -24,11 +28,36 @@ pub fn Exit.for_each_target(self, visit: fn(Size)) {
   }
 }
 
+spec fn has_edges_of(edges: graph.Graph, blocks: [Block], count: Int) -> Bool {
+  count <= blocks.size and every from in 0..count {
+    every to: u32 {
+      if count_edges(blocks[from].exit, to) > 0 { edges.has_edge(from, to) }
+    }
+  }
+}
+
 pub fn Flow.graph(self) -> graph.Graph {
-  graph.Graph.of(@blocks, (edges, block) => block.exit.for_each_target(target => edges.add(target)))
+  claim result.node_count == @blocks.size and has_edges_of(result, @blocks, @blocks.size)
+
+  var edges = graph.Graph.new()
+  for at, block in @blocks {
+    invariant edges.node_count == at and has_edges_of(edges, @blocks, at)
+
+    block.exit.for_each_target(target => edges.add(target))
+    edges.end_node()
+  }
+
+  edges
 }
 
 // The blocks that can be reached. Each comes after those that it leads to, except round a cycle.
 pub fn Flow.postorder(self) -> List<u32> {
+  claim result.has(0)
+  claim every from in result {
+    from < @blocks.size and every to: u32 {
+      if count_edges(@blocks[from].exit, to) > 0 { result.has(to) }
+    }
+  }
+
   @graph().postorder([0])  // allow(slow-guard): the list that it checks has one item
 }

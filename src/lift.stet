@@ -7,9 +7,10 @@ part proofs/lift
 import ./blocks { Span, Split, is_straight, names_starts }
 import ./bytecode { Instruction }
 import ./condition
+import ./course { Progress, Source, correspond }
 import ./flow { Block, Exit, Flow }
-import ./meaning { Count, State, Walk, have_sent_the_same, plays_alike, walked }
-import ./model { Machine, Run, fresh_world, played, playing_goes_on }
+import ./meaning { Count, State, Walk }
+import ./model { Machine, Run, played, playing_goes_on }
 import ./replay { Replay, fits, is_well_formed, replay }
 import ./routine { Routine, plays_soundly }
 import ./trace { Step, Value }
@@ -271,35 +272,24 @@ fn lift_block(routine: Routine, split: Split, span: Span, edit temporaries: Size
 }
 
 pub fn lift(routine: Routine) -> Flow {
-  // For any pianist, and however long they play, the blocks send the commands that the routine
-  // does.
-  claim every start: State {
-    every count: Count {
-      plays_alike(result.blocks, routine.instructions, start, count)
-    }
-  }
+  claim result.source.instructions == routine.instructions
+  claim result.source.is_followed_by_all(result.blocks)
 
   split = blocks.split(routine)
+  spec source = Source { instructions: routine.instructions, spans: split.spans }
   var lifted = List<Block>(), temporaries: Size = 0
   for at, span in split.spans {
     invariant lifted.size == at
-    invariant every i in 0..at {
-      every start: State {
-        does_as(lifted[i], split.spans[i], routine, split.spans, start)
-      }
+    invariant every number: Size {
+      if number < at { source.is_followed_by(lifted[number], number) }
     }
 
     lifted.push(lift_block(routine, split, span, edit temporaries))
+    proof follows_its_span(lifted[at], at, routine, split.spans)
   }
 
   // The finish never gets a label, so its offset isn't used.
   lifted.push(Block { offset: 0, statements: [], exit: :finish })
-  prove is_lifted(lifted, routine, split.spans)
-  prove every start: State {
-    every count: Count { plays_alike(lifted, routine.instructions, start, count) }
-  } by {
-    lifted_plays_alike(lifted, routine, split.spans, start, count)
-  }
-
-  Flow { blocks: lifted }
+  proof finish_stays_put(source, lifted[split.spans.size], split.spans.size)
+  Flow { blocks: lifted, source: proof_only(source) }
 }

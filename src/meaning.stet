@@ -64,6 +64,8 @@ pub spec fn State.execute(self, statement: Statement) -> State {
 }
 
 pub spec fn State.after(self, statements: [Statement]) -> State {
+  claim result.world.pianist == @world.pianist
+
   last = statements.last() else return self
   @after(statements[..statements.size - 1]).execute(last)
 }

@@ -119,17 +119,6 @@ proof fn runs_straight(routine: Routine, span: Span, machine: Machine, count: In
   if count > 0 { runs_straight(routine, span, machine, count - 1) }
 }
 
-// The run and the walk have sent the same commands and set the same variables. Either both have
-// ended, or both are at the start of the same block, with the run's stack in the slots.
-spec fn correspond(run: Run, walk: Walk, spans: [Span]) -> Bool {
-  identical(run.machine.world, walk.state.world) and match run.next {
-    none => walk.block == spans.size
-    some(index) => walk.block < spans.size
-      and spans[walk.block].first == index
-      and walk.state.slots.start_with(run.machine.stack)
-  }
-}
-
 // From this state, the block does what the span's instructions do.
 spec fn does_as(block: Block, span: Span, routine: Routine, spans: [Span], start: State) -> Bool {
   some(some(known)) = routine.depths.get(span.first) else return false
@@ -141,71 +130,45 @@ spec fn does_as(block: Block, span: Span, routine: Routine, spans: [Span], start
   correspond(run, Walk { state, block: next }, spans)
 }
 
-spec fn is_lifted(blocks: [Block], routine: Routine, spans: [Span]) -> Bool {
-  spans.size > 0
-    and spans[0].first == 0
-    and blocks.size == spans.size + 1
-    and blocks[spans.size].statements.is_empty()
-    and blocks[spans.size].exit is :finish
-    and every i in 0..spans.size {
-      spans[i].first < spans[i].end
-        and every start: State { does_as(blocks[i], spans[i], routine, spans, start) }
-    }
-}
+proof fn follows_its_span(block: Block, number: Size, routine: Routine, spans: [Span]) {
+  require number < spans.size, spans[number].first < spans[number].end
+  require every start: State { does_as(block, spans[number], routine, spans, start) }
 
-// How many instructions the first `count` blocks of a walk stand for.
-spec fn steps_in(blocks: [Block], spans: [Span], start: State, count: Int) -> Int {
-  claim result >= count and result >= 0
+  spec source = Source { instructions: routine.instructions, spans }
+  spec size = spans[number].end - spans[number].first
+  claim source.is_followed_by(block, number)
 
-  if count <= 0 { return 0 }
-  earlier = steps_in(blocks, spans, start, count - 1)
-  walk = walked(blocks, start, count - 1) else return earlier + 1
-  span = spans.get(walk.block) else return earlier + 1
-  earlier + max(span.end - span.first, 1)
-}
-
-proof fn walk_follows_run(
-  blocks: [Block],
-  routine: Routine,
-  spans: [Span],
-  start: State,
-  count: Int,
-) {
-  require is_lifted(blocks, routine, spans),
-    identical(start.world, fresh_world(start.world.pianist))
-  claim walked(blocks, start, count) is some(walk)
-    and played(routine.instructions, start.world.pianist, steps_in(blocks, spans, start, count))
-      is some(run)
-    and correspond(run, walk, spans)
-
-  if count > 0 {
-    walk_follows_run(blocks, routine, spans, start, count - 1)
-    spec steps = steps_in(blocks, spans, start, count - 1)
-    plays_soundly(routine, start.world.pianist, steps)
-    if walked(blocks, start, count - 1) is some(walk) and spans.get(walk.block) is some(span) {
-      playing_goes_on(routine.instructions, start.world.pianist, steps, span.end - span.first)
-      prove does_as(blocks[walk.block], span, routine, spans, walk.state)
-      if played(routine.instructions, start.world.pianist, steps) is some(run)
-          and Size.of(run.machine.stack.size) is some(depth) {
-        prove identical(run.machine, entered(walk.state, depth))
+  prove every at: Progress {
+    every steps: Count {
+      if source.is_there_after(steps, at, number) {
+        source.gets_to(at.through(block), at.through(block).state.follow(block.exit) else number)
       }
     }
+  } by {
+    spec pianist = at.state.world.pianist
+    plays_soundly(routine, pianist, steps.value)
+    playing_goes_on(routine.instructions, pianist, steps.value, size)
+    prove does_as(block, spans[number], routine, spans, at.state)
+    prove played(routine.instructions, pianist, steps.value) is some(run)
+      and Size.of(run.machine.stack.size) is some(depth)
+      and identical(run.machine, entered(at.state, depth))
+    prove source.is_there_after(
+      Count { value: steps.value + size },
+      at.through(block),
+      at.through(block).state.follow(block.exit) else number,
+    )
   }
 }
 
-proof fn lifted_plays_alike(
-  blocks: [Block],
-  routine: Routine,
-  spans: [Span],
-  start: State,
-  count: Count,
-) {
-  require is_lifted(blocks, routine, spans)
-  claim plays_alike(blocks, routine.instructions, start, count)
+proof fn finish_stays_put(source: Source, block: Block, number: Size) {
+  require block.statements.is_empty(), block.exit is :finish, number == source.spans.size
+  claim source.is_followed_by(block, number)
 
-  if identical(start.world, fresh_world(start.world.pianist)) {
-    walk_follows_run(blocks, routine, spans, start, count.value)
-    spec steps = Count { value: steps_in(blocks, spans, start, count.value) }
-    prove have_sent_the_same(blocks, routine.instructions, start, count, steps)
+  prove every at: Progress {
+    every steps: Count {
+      if source.is_there_after(steps, at, number) { source.gets_to(at.through(block), number) }
+    }
+  } by {
+    prove source.is_there_after(Count { value: steps.value + 1 }, at.through(block), number)
   }
 }
