@@ -1,23 +1,33 @@
 // Removes the blocks that only exist because bytecode has no way to say what was meant: those that
 // just jump, and those that test the second half of an `and` or an `or`. They stay in the list, but
 // no path leads to them.
+part proofs/simplify
+
 import ./condition { Condition }
+import ./course { Progress, Source, gets_to_any_like }
 import ./flow { Block, Exit, Flow }
 
 // A longer condition stays as separate branches, which keeps every recursion over one shallow.
 const max_comparisons = 32
 
 pub fn simplify(edit flow: Flow) {
+  proved require flow.source.is_followed_by_all(flow.blocks)
+
   skip_empty_blocks(edit flow)
   join_conditions(edit flow)
 }
 
 // `next[b]` is a block that a jump to b can go to instead, or b itself.
-type Shortcuts { next: List<Size> }
+type Shortcuts { next: List<Size>, source: ProofOnly<Source> }
+  claim are_shortcuts(@next, @source)
 
 fn Shortcuts.follow(edit self, from: Size) -> Size {
+  claim identical(@source, old @source) and can_skip(@source, from, result)
+
   var block = from
   while @next[block] != block {
+    invariant are_shortcuts(@next, @source) and can_skip(@source, from, block)
+
     @next[block] = @next[@next[block]]  // This halves the path for later searches.
     block = @next[block]
   }
@@ -26,6 +36,8 @@ fn Shortcuts.follow(edit self, from: Size) -> Size {
 }
 
 fn Shortcuts.redirect(edit self, edit exit: Exit) {
+  claim identical(@source, old @source) and is_redirected(exit, old exit, @source)
+
   match edit exit {
     :finish => {}
     :jump(target) => target = @follow(target)
@@ -40,19 +52,40 @@ fn Shortcuts.redirect(edit self, edit exit: Exit) {
 }
 
 fn skip_empty_blocks(edit flow: Flow) {
-  var shortcuts = Shortcuts { next: List.filled_by(flow.blocks.size, block => Size(block)) }
+  proved require flow.source.is_followed_by_all(flow.blocks)
+  claim flow.source.is_followed_by_all(flow.blocks) and identical(flow.source, old flow.source)
+
+  var shortcuts = Shortcuts {
+    next: List.filled_by(flow.blocks.size, block => Size(block)),
+    source: flow.source,
+  }
+
   for index in flow.postorder() {
+    invariant flow.source.is_followed_by_all(flow.blocks)
+      and identical(shortcuts.source, flow.source)
+    invariant are_shortcuts(shortcuts.next, flow.source)
+
+    spec earlier = flow.blocks[index]
     edit block = flow.blocks[index]
     shortcuts.redirect(edit block.exit)
+    proof redirecting_keeps_course(shortcuts.source, earlier, block, index)
 
     // In a cycle of empty blocks, the last one ends up jumping to itself, and so it stays.
     if block.statements.is_empty() and block.exit is :jump(target) {
+      proof empty_block_can_be_skipped(shortcuts.source, block, index, target)
       shortcuts.next[index] = target
     }
   }
 
   // The targets of backward jumps hadn't been seen the first time.
-  for edit block in flow.blocks { shortcuts.redirect(edit block.exit) }
+  for index in 0..flow.blocks.size {
+    invariant flow.source.is_followed_by_all(flow.blocks)
+      and identical(shortcuts.source, flow.source)
+
+    spec earlier = flow.blocks[index]
+    shortcuts.redirect(edit flow.blocks[index].exit)
+    proof redirecting_keeps_course(flow.source, earlier, flow.blocks[index], index)
+  }
 }
 
 // A branch, with the condition under which it goes to `to`.
