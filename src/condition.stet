@@ -2,6 +2,7 @@
 import ./expression { Expression }
 import ./meaning { State }
 import ./operators { Binary }
+import ./temporaries { is_compared_by, is_read_by }
 
 pub table Relation | operator: Binary {
   equal            | :eq
@@ -37,6 +38,9 @@ pub type Condition =
 // Returns the condition that `value` isn't zero.
 pub fn is_nonzero(value: Expression) -> Condition {
   claim every state: State { state.meets(result) == (state.evaluate(value) != 0) }
+  claim every temporary: Size {
+    is_compared_by(temporary, result) == is_read_by(temporary, value)
+  }
 
   if value is :unary(:is_zero, operand) { return is_nonzero(operand).negated() }
   if value is :binary(operator, left, right) {
@@ -50,6 +54,9 @@ pub fn is_nonzero(value: Expression) -> Condition {
 
 pub fn Condition.negated(self) -> Condition {
   claim every state: State { state.meets(result) == not state.meets(self) }
+  claim every temporary: Size {
+    is_compared_by(temporary, result) == is_compared_by(temporary, self)
+  }
 
   match self {
     :compare(relation, left, right) => :compare(relation.opposite(), left, right)

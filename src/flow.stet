@@ -3,6 +3,7 @@
 import graph
 import ./condition { Condition }
 import ./course { Source, count_edges }
+import ./temporaries { are_unshared }
 import ./trace { Statement }
 
 pub type Exit = finish | jump(Size) | branch(Condition, if_true: Size, if_false: Size)
@@ -13,6 +14,10 @@ pub data Block { offset: Size, statements: List<Statement>, exit: Exit }
 pub data Flow {
   blocks: List<Block>,
   source: ProofOnly<Source> = proof_only(Source { instructions: [], spans: [] }),
+}
+
+pub spec fn Flow.is_faithful(self) -> Bool {
+  @source.is_followed_by_all(@blocks) and are_unshared(@blocks)
 }
 
 pub fn Flow.finish(self) -> Size { @blocks.size - 1 }

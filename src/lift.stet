@@ -13,6 +13,7 @@ import ./meaning { Count, State, Walk }
 import ./model { Machine, Run, played, playing_goes_on }
 import ./replay { Replay, fits, is_well_formed, replay }
 import ./routine { Routine, plays_soundly }
+import ./temporaries { are_unshared, is_used_by }
 import ./trace { Step, Value }
 
 // `top` has just the values that the block has touched. The `untouched` ones below it stay in
@@ -230,6 +231,10 @@ fn Stack.leave(edit self, last: Instruction) {
 fn lift_block(routine: Routine, split: Split, span: Span, edit temporaries: Size) -> Block {
   proved require is_straight(routine, span) and names_starts(split.block_at, split.spans)
   claim every start: State { does_as(result, span, routine, split.spans, start) }
+  claim temporaries >= old temporaries
+  claim every number: Size {
+    if is_used_by(number, result) { old temporaries < number <= temporaries }
+  }
 
   var stack = Stack { untouched: routine.depths[span.first] else panic("a block is reachable") }
   spec depth = stack.untouched
@@ -273,13 +278,19 @@ fn lift_block(routine: Routine, split: Split, span: Span, edit temporaries: Size
 
 pub fn lift(routine: Routine) -> Flow {
   claim result.source.instructions == routine.instructions
-  claim result.source.is_followed_by_all(result.blocks)
+  claim result.is_faithful()
 
   split = blocks.split(routine)
   spec source = Source { instructions: routine.instructions, spans: split.spans }
   var lifted = List<Block>(), temporaries: Size = 0
   for at, span in split.spans {
-    invariant lifted.size == at
+    invariant lifted.size == at and are_unshared(lifted)
+    invariant every block in lifted {
+      every number: Size {
+        if is_used_by(number, block) { number <= temporaries }
+      }
+    }
+
     invariant every number: Size {
       if number < at { source.is_followed_by(lifted[number], number) }
     }

@@ -11,7 +11,7 @@ import ./flow { Block, Exit, Flow }
 const max_comparisons = 32
 
 pub fn simplify(edit flow: Flow) {
-  proved require flow.source.is_followed_by_all(flow.blocks)
+  proved require flow.is_faithful()
 
   skip_empty_blocks(edit flow)
   join_conditions(edit flow)
@@ -52,8 +52,8 @@ fn Shortcuts.redirect(edit self, edit exit: Exit) {
 }
 
 fn skip_empty_blocks(edit flow: Flow) {
-  proved require flow.source.is_followed_by_all(flow.blocks)
-  claim flow.source.is_followed_by_all(flow.blocks) and identical(flow.source, old flow.source)
+  proved require flow.is_faithful()
+  claim flow.is_faithful() and identical(flow.source, old flow.source)
 
   var shortcuts = Shortcuts {
     next: List.filled_by(flow.blocks.size, block => Size(block)),
@@ -61,8 +61,7 @@ fn skip_empty_blocks(edit flow: Flow) {
   }
 
   for index in flow.postorder() {
-    invariant flow.source.is_followed_by_all(flow.blocks)
-      and identical(shortcuts.source, flow.source)
+    invariant flow.is_faithful() and identical(shortcuts.source, flow.source)
     invariant are_shortcuts(shortcuts.next, flow.source)
 
     spec earlier = flow.blocks[index]
@@ -79,8 +78,7 @@ fn skip_empty_blocks(edit flow: Flow) {
 
   // The targets of backward jumps hadn't been seen the first time.
   for index in 0..flow.blocks.size {
-    invariant flow.source.is_followed_by_all(flow.blocks)
-      and identical(shortcuts.source, flow.source)
+    invariant flow.is_faithful() and identical(shortcuts.source, flow.source)
 
     spec earlier = flow.blocks[index]
     shortcuts.redirect(edit flow.blocks[index].exit)

@@ -12,6 +12,7 @@ import ./meaning { State }
 import ./operators { Binary, Unary }
 import ./piano { Action, Sensor }
 import ./replay { Replay, fits, is_well_formed, replay, value_is_kept }
+import ./temporaries { is_read_by, is_set_by }
 
 // The index in a trace of the step that computes a value.
 pub type Value = Size
@@ -160,6 +161,10 @@ fn expression_for(value: Value, trace: [Step], names: [Place?]) -> Expression {
     state.evaluate(result) == written_value(value, trace, names, state)
   }
 
+  claim every temporary: Size {
+    if is_read_by(temporary, result) { names.has(:temporary(temporary)) }
+  }
+
   if names[value] is some(name) { return :read(name) }
   match trace[value] {
     :number(number) => :number(number)
@@ -191,13 +196,28 @@ pub fn write(trace: [Step], edit temporaries: Size) -> Written {
     gives_test(result.tested, start.after(result.statements), trace, start)
   }
 
+  // It only uses new temporaries.
+  claim temporaries >= old temporaries
+  claim every number: Size {
+    if is_set_by(number, result.statements)
+        or (result.tested is some(value) and is_read_by(number, value)) {
+      old temporaries < number <= temporaries
+    }
+  }
+
   is_named = choose_named(trace)
   var names: List<Place?> = List.filled(trace.size, none)
   var statements = List<Statement>(), tested: Expression? = none
   for index, step in trace {
-    invariant are_named(names, is_named, trace, index)
+    invariant are_named(names, is_named, trace, index) and temporaries >= old temporaries
+    invariant every number: Size {
+      if is_set_by(number, statements) or (tested is some(value) and is_read_by(number, value)) {
+        old temporaries < number <= temporaries
+      }
+    }
+
     invariant every name in names {
-      name is none or (name is some(:temporary(number)) and number <= temporaries)
+      name is none or (name is some(:temporary(number)) and old temporaries < number <= temporaries)
     }
 
     invariant every start: State {
