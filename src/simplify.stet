@@ -4,14 +4,26 @@
 part proofs/simplify
 
 import ./condition { Condition }
-import ./course { Progress, Source, gets_to_any_like }
+import ./course {
+  Progress, Source, are_closed, count_edges, gets_to_any_like, whole_flow_plays_alike,
+}
 import ./flow { Block, Exit, Flow }
+import ./meaning { Count, State, plays_alike }
+import ./temporaries {
+  are_unshared, is_set_by, is_tested_by, naming_does_no_harm, only_name_values,
+}
+import ./trace { Statement }
 
 // A longer condition stays as separate branches, which keeps every recursion over one shallow.
 const max_comparisons = 32
 
 pub fn simplify(edit flow: Flow) {
   proved require flow.is_faithful()
+  claim every start: State {
+    every count: Count {
+      plays_alike(flow.blocks, (old flow).source.instructions, start, count)
+    }
+  }
 
   skip_empty_blocks(edit flow)
   join_conditions(edit flow)
@@ -102,6 +114,10 @@ fn fork_to(exit: Exit, to: Size) -> Fork? {
 // If `inner` does nothing but name values and branch, and one of its ways is where `outer` goes
 // when it doesn't go to `inner`, returns one branch that does the work of both.
 fn join(blocks: [Block], outer: Size, inner: Size) -> Fork? {
+  claim if result is some(fork) and count_edges(blocks[outer].exit, inner) == 1 {
+    fork.joins(blocks[outer], inner, blocks[inner])
+  }
+
   if not blocks[inner].statements.all(statement => statement is :assign(:temporary(_), _)) {
     return none
   }
@@ -114,27 +130,92 @@ fn join(blocks: [Block], outer: Size, inner: Size) -> Fork? {
 }
 
 fn join_conditions(edit flow: Flow) {
+  proved require flow.is_faithful()
+  claim every start: State {
+    every count: Count {
+      plays_alike(flow.blocks, (old flow).source.instructions, start, count)
+    }
+  }
+
   order = flow.postorder()
   var entries = List.filled(flow.blocks.size, 0)
   entries[0] = 1
-  for index in order {
+  spec var exits: List<Exit> = flow.blocks.map(_ => Exit.finish)
+  spec var is_live: List<Bool> = flow.blocks.map(_ => false)
+  for at, index in order {
+    invariant are_counted(entries, exits) and are_live_exits(exits, flow.blocks, is_live)
+    invariant every block in 0..is_live.size {
+      is_live[block] == any i in 0..at { order[i] == block }
+    }
+
     flow.blocks[index].exit.for_each_target(target => entries[target] += 1)
+    proof replacing_an_exit(exits, index, flow.blocks[index].exit)
+    spec exits = exits.with_item_at(index, flow.blocks[index].exit)
+    spec is_live = is_live.with_item_at(index, true)
   }
 
   for outer in order {
+    invariant flow.source.is_followed_by_live(flow.blocks, is_live) and are_unshared(flow.blocks)
+    invariant are_counted(entries, exits) and are_live_exits(exits, flow.blocks, is_live)
+    invariant every block in order { is_live[block] or flow.blocks[block].exit is :finish }
+
     while flow.blocks[outer].exit is :branch(_, if_true, if_false) {
+      invariant flow.source.is_followed_by_live(flow.blocks, is_live) and are_unshared(flow.blocks)
+      invariant are_counted(entries, exits) and are_live_exits(exits, flow.blocks, is_live)
+      invariant every block in order { is_live[block] or flow.blocks[block].exit is :finish }
+
       joined = [if_true, if_false].filter_map(inner => {
         if entries[inner] == 1 { join(flow.blocks, outer, inner) } else { none }
       })
 
       fork = joined.first() else break
-
-      // Naming a value has no effect, so it does no harm to do it before the first test.
       inner = if fork.otherwise == if_true { if_false } else { if_true }
-      names = flow.blocks[inner].statements.take()
-      flow.blocks[outer].statements.append(names)
-      flow.blocks[outer].exit = :branch(fork.condition, fork.to, fork.otherwise)
+      proof one_entry_is_the_only_one(exits, outer, if_true)
+      proof one_entry_is_the_only_one(exits, outer, if_false)
+      prove entries[inner] == 1 and fork.joins(flow.blocks[outer], inner, flow.blocks[inner])
+      spec earlier = flow.blocks
+      absorb(edit flow.blocks, outer, inner, fork)
       entries[fork.otherwise] -= 1
+      proof if inner != outer {
+        joining_keeps_course(flow.source, earlier, outer, inner, flow.blocks[outer])
+      }
+
+      proof replacing_an_exit(exits, outer, fork.exit())
+      proof replacing_an_exit(exits.with_item_at(outer, fork.exit()), inner, :finish)
+      spec exits = exits.with_item_at(outer, fork.exit()).with_item_at(inner, :finish)
+      spec is_live = is_live.with_item_at(inner, false)
     }
   }
+
+  prove every start: State {
+    every count: Count {
+      plays_alike(flow.blocks, flow.source.instructions, start, count)
+    }
+  } by {
+    whole_flow_plays_alike(flow.source, flow.blocks, is_live, start, count)
+  }
+}
+
+// Has `outer` do the work of both blocks, and leaves `inner` empty, with no way out.
+fn absorb(edit blocks: [Block], outer: Size, inner: Size, fork: Fork) {
+  proved require outer < blocks.size and inner < blocks.size and are_unshared(blocks)
+  proved require fork.joins(blocks[outer], inner, blocks[inner])
+  claim are_unshared(blocks) and blocks[inner].exit is :finish
+  claim every other in 0..blocks.size {
+    other == outer or other == inner or identical(blocks[other], (old blocks)[other])
+  }
+
+  claim if outer != inner {
+    identical(blocks[outer].exit, fork.exit())
+      and identical(
+        blocks[outer].statements,
+        (old blocks)[outer].statements + (old blocks)[inner].statements,
+      )
+  }
+
+  // Naming a value has no effect, so it does no harm to do it before the first test.
+  names = blocks[inner].statements.take()
+  blocks[outer].statements.append(names)
+  blocks[outer].exit = :branch(fork.condition, fork.to, fork.otherwise)
+  blocks[inner].exit = :finish
 }

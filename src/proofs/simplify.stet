@@ -48,3 +48,116 @@ proof fn empty_block_can_be_skipped(source: Source, block: Block, number: Size, 
     gets_to_any_like(source, at.through(block), at, target)
   }
 }
+
+spec fn Fork.exit(self) -> Exit { :branch(@condition, @to, @otherwise) }
+
+// `joined` goes where `first` does, or if that's to `inner`, on to where `second` does.
+spec fn does_both(joined: Exit, first: Exit, inner: Size, second: Exit) -> Bool {
+  first is :branch(_, _, _)
+    and second is :branch(_, _, _)
+    and (every state: State {
+      state.follow(joined)
+        == state.follow(if state.follow(first) == inner { second } else { first })
+    })
+    and every temporary: Size {
+      if is_tested_by(temporary, joined) {
+        is_tested_by(temporary, first) or is_tested_by(temporary, second)
+      }
+    }
+}
+
+// Whether the fork can stand for both blocks' exits. It has the same edges as the inner one.
+spec fn Fork.joins(self, outer: Block, number: Size, inner: Block) -> Bool {
+  only_name_values(inner.statements)
+    and does_both(@exit(), outer.exit, number, inner.exit)
+    and @otherwise != number
+    and count_edges(outer.exit, number) == 1
+    and count_edges(outer.exit, @otherwise) == 1
+    and count_edges(inner.exit, @otherwise) >= 1
+    and every to: Size { count_edges(@exit(), to) == count_edges(inner.exit, to) }
+}
+
+proof fn after_both(state: State, first: [Statement], second: [Statement]) {
+  claim identical(state.after(first + second), state.after(first).after(second))
+
+  if not second.is_empty() { after_both(state, first, second[..second.size - 1]) }
+}
+
+proof fn joining_keeps_course(
+  source: Source,
+  blocks: [Block],
+  outer: Size,
+  inner: Size,
+  joined: Block,
+) {
+  require outer < blocks.size, inner < blocks.size, outer != inner, are_unshared(blocks)
+
+  spec (first, second) = (blocks[outer], blocks[inner])
+
+  require source.is_followed_by(first, outer), source.is_followed_by(second, inner)
+  require only_name_values(second.statements),
+    does_both(joined.exit, first.exit, inner, second.exit)
+  require identical(joined.statements, first.statements + second.statements)
+
+  claim source.is_followed_by(joined, outer)
+
+  prove every at: Progress {
+    if source.gets_to(at, outer) {
+      source.gets_to(at.through(joined), at.through(joined).state.follow(joined.exit) else outer)
+    }
+  } by {
+    spec between = at.through(first)
+    spec next = between.state.follow(first.exit) else outer
+    after_both(at.state, first.statements, second.statements)
+    naming_does_no_harm(second.statements, first.exit, between.state)
+    gets_to_any_like(source, between, at.through(joined), next)
+    gets_to_any_like(
+      source,
+      between.through(second),
+      at.through(joined),
+      between.through(second).state.follow(second.exit) else inner,
+    )
+  }
+}
+
+spec fn count_all_edges(exits: [Exit], to: Int) -> Int {
+  claim result >= 0
+
+  exits.sum(exit => count_edges(exit, to))
+}
+
+// `entries` counts at least the edges in `exits`, and the way into the routine.
+spec fn are_counted(entries: [Int], exits: [Exit]) -> Bool {
+  entries.size == exits.size
+    and every to in 0..entries.size { entries[to] >= count_all_edges(exits, to) + Int(to == 0) }
+}
+
+proof fn replacing_an_exit(exits: [Exit], at: Size, exit: Exit) {
+  require at < exits.size
+  claim every to in 0..exits.size {
+    count_all_edges(exits.with_item_at(at, exit), to)
+      == count_all_edges(exits, to) - count_edges(exits[at], to) + count_edges(exit, to)
+  }
+}
+
+proof fn one_entry_is_the_only_one(exits: [Exit], from: Size, to: Size) {
+  require from < exits.size, to < exits.size, count_edges(exits[from], to) >= 1
+  claim count_all_edges(exits, to) >= count_edges(exits[from], to)
+  claim every other in 0..exits.size {
+    if count_all_edges(exits, to) <= 1 and other != from { count_edges(exits[other], to) == 0 }
+  } by {
+    replacing_an_exit(exits, from, :finish)
+    if Size.of(other) is some(index) {
+      replacing_an_exit(exits.with_item_at(from, :finish), index, :finish)
+    }
+  }
+
+  replacing_an_exit(exits, from, :finish)
+}
+
+// `exits` has the exit of each live block.
+spec fn are_live_exits(exits: [Exit], blocks: [Block], is_live: [Bool]) -> Bool {
+  exits.size == blocks.size == is_live.size and every i in 0..blocks.size {
+    if is_live[i] { identical(exits[i], blocks[i].exit) }
+  }
+}
