@@ -1,3 +1,6 @@
+import ./bytecode { Instruction }
+import ./recompiler { recompile }
+
 const a: Expression = :read(:variable(0))
 
 fn op(operator: Binary, left: Expression, right: Expression) -> Expression {
@@ -19,4 +22,31 @@ test "bit operators are never mixed with others without them" {
 test "calls, slots and temporaries" {
   expect "{op(:min, op(:add, :read(:slot(1)), :read(:temporary(2))), :unary(:abs, :sense(:beat)))}"
     == "min(s1 + t2, abs(beat()))"
+}
+
+// The instructions that work an expression out, where every place is the one variable.
+fn postfix(value: Expression) -> List<Instruction> {
+  match value {
+    :number(number) => [:push(number)]
+    :read(_) => [:load(0)]
+    :sense(sensor) => [:sense(sensor)]
+    :unary(operator, operand) => postfix(operand) + [:unary(operator)]
+    :binary(operator, left, right) => postfix(left) + postfix(right) + [:binary(operator)]
+  }
+}
+
+test "every operator inside every other reads back as it was" {
+  negative: Expression = :number(-3)
+  inners: List<Expression> = Binary.all.map(operator => op(operator, a, negative))
+    + Unary.all.map(operator => Expression.unary(operator, a))
+    + Sensor.all.map(sensor => Expression.sense(sensor))
+    + [negative, :number(i32.min_value())]
+  for inner in inners {
+    outers = Unary.all.map(operator => Expression.unary(operator, inner))
+      + Binary.all.flat_map(operator => [op(operator, inner, a), op(operator, a, inner)])
+    for outer in outers {
+      expect recompile("routine 1 \{ soft({outer}) }")[0].instructions
+        == postfix(outer) + [:send(:soft), :end]
+    }
+  }
 }
