@@ -28,7 +28,41 @@ pub table Binary | opcode: u8 {
   ge             | 0x45
 }
 
+spec fn wraps_to(exact: Int, value: i32) -> Bool { (exact - value) % (1 << 32) == 0 }
+
+// Each operator as FORMAT.md has it, on numbers with no limit.
+spec fn Binary.exactly(self, left: i32, right: i32) -> Int {
+  count = Int(right).floor_mod(32)
+  match self {
+    :add => left + right
+    :sub => left - right
+    :mul => left * right
+    :div => if right == 0 { 0 } else { left / right }
+    :rem => if right == 0 { 0 } else { left - left / right * right }
+    :min => if left < right { left } else { right }
+    :max => if left > right { left } else { right }
+    :bit_and => left & right
+    :bit_or => left | right
+    :bit_xor => left ^ right
+    :shl => left * (1 << count)
+    :shr => Int(left).floor_div(1 << count)
+    :eq => Int(left == right)
+    :ne => Int(left != right)
+    :lt => Int(left < right)
+    :le => Int(left <= right)
+    :gt => Int(left > right)
+    :ge => Int(left >= right)
+  }
+}
+
 pub fn Unary.apply(self, value: i32) -> i32 {
+  claim never panics
+  claim match self {
+    :negate => wraps_to(-value, result)
+    :abs => wraps_to(max(value, -value), result)
+    :is_zero => result == Int(value == 0)
+  }
+
   match self {
     :negate => i32.wrap(-Int(value))
     :abs => i32.wrap(Int(value).abs())
@@ -38,6 +72,7 @@ pub fn Unary.apply(self, value: i32) -> i32 {
 
 pub fn Binary.apply(self, left: i32, right: i32) -> i32 {
   claim never panics
+  claim wraps_to(@exactly(left, right), result)
 
   match self {
     :add => left +% right

@@ -96,6 +96,8 @@ pub fn Piano.sense(self, sensor: Sensor) -> i32 {
 }
 
 fn lever_position(pianist: u32, beat: i32) -> i32 {
+  claim 0 <= result <= 127
+
   var hand = random.stream(pianist, beat)
   i32(hand.below(full_travel + 1))
 }
