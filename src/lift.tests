@@ -1,3 +1,5 @@
+import ./operators { Binary, Unary }
+import ./piano { Sensor }
 import ./samples { outline, routine_of }
 
 fn lifted(source: Str) -> List<Text> { outline(lift(routine_of(source))) }
@@ -37,4 +39,22 @@ test "a counter needs no second name" {
 test "repeated doubling takes a line each time" {
   block = lift(routine_of("beat {"dup add ".repeat(100)} wait end")).blocks[0]
   expect block.statements.size == 101 and "{block.statements[100]}" == "wait(t100 + t100)"
+}
+
+test "whatever computes a value, it's written once however often it's used" {
+  computation = each(
+    Binary.all.map(operator => "load v0 load v1 {operator.name}")
+      + Unary.all.map(operator => "load v0 {operator.name}")
+      + Sensor.all.map(sensor => "{sensor.name}")
+  )
+
+  statements = lift(routine_of("{computation} dup accent end")).blocks[0].statements
+  expect statements.size == 2 and "{statements[1]}" == "accent(t1, t1)"
+}
+
+test "an expression of 15 terms is written out, and one of 16 gets a name" {
+  sum = "load v0 {"load v0 add ".repeat(7)}"
+  written = "v0{" + v0".repeat(7)}"
+  expect lifted("{sum} wait end") == ["wait({written}); to 1"]
+  expect lifted("{sum} abs wait end") == ["t1 = abs({written}); wait(t1); to 1"]
 }

@@ -14,6 +14,25 @@ test "operators bind as usual" {
     == "accent(1, 0) soft(64)"
 }
 
+test "every two operators bind as FORMAT.md says, and from the left if they're level" {
+  levels = ["== != < <= > >=", "& | ^ << >>", "+ -", "* / %"]
+  symbols = levels.flat_map(level => level.words().list())
+  for first in symbols {
+    for second in symbols {
+      is_second_tighter = levels.find_where(level => level.words().has(second)) is some(inner)
+        and levels[..inner].any(level => level.words().has(first))
+      grouped = if is_second_tighter {
+        "v0 {first} (v1 {second} v2)"
+      } else {
+        "(v0 {first} v1) {second} v2"
+      }
+
+      expect recompile("routine 1 \{ soft(v0 {first} v1 {second} v2) }")
+        == recompile("routine 1 \{ soft({grouped}) }")
+    }
+  }
+}
+
 test "variables, slots and temporaries are apart" {
   expect heard(`v1 = 1 s1 = 2 t1 = 3 soft(v1 * 100 + s1 * 10 + t1 + v2)`) == "soft(123)"
 }

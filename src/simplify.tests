@@ -37,3 +37,10 @@ test "a test isn't joined if it does more, or is reached another way" {
   expect entry_of("beat jump_if_zero no a: pedal jump_if_zero no beat soft jump a no: end")
     == "if beat() != 0 to 1 else 4"
 }
+
+test "a condition joins at most 32 comparisons" {
+  tests = "beat jump_if_zero no ".repeat(32)
+  expect entry_of("{tests} beat soft no: end").count("beat()") == 32
+  expect entry_of("pedal jump_if_zero no {tests} beat soft no: end")
+    == "if pedal() != 0 to 1 else 35"
+}
