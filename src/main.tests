@@ -1,5 +1,6 @@
 // These tests run the real main on a simulated machine.
 import server/scenarios { CommandResult, read_file_bytes, run_command, start_command, write_file }
+import ./piano { Piano }
 
 // Runs a test's commands on a machine where the file `rolls` has these routines.
 fn with_rolls(source: Str, scene: fn()) {
@@ -42,9 +43,10 @@ test "check counts the routines that end apart from those that were stopped" wit
   })
 }
 
-// Runs `check` with a decompiler that gets one command wrong.
+// The command `check`, with a decompiler that gets one of the piano's commands wrong.
 fn check_with_a_slip() -> u8 {
-  problems = check(io.read("rolls"), Playing { steps: 50 }, (verified, number) => {
+  playing = cli.read<Playing>("check") catch e { return cli.report(e) }
+  problems = check(io.read("rolls"), playing, (verified, number) => {
     decompiler.decompile(verified, number).replace("sustain(", "soft(")
   }) catch _ {
     return 2
@@ -57,13 +59,38 @@ test "check reports each routine whose pseudocode differs, and doesn't count it"
   scenarios.run(check_with_a_slip, autostart: false, () => {
     differing = "routine beat sustain end routine a: beat sustain jump a"
     write_file("rolls", assemble("{differing} routine beat soft end"))
-    expect run_command("") == CommandResult {
+    expect run_command("--steps 50") == CommandResult {
       exit_code: 1,
       stdout: "the same to the end: 1\n",
       stderr: "pianola: routine 1: the pseudocode sends different commands\n"
         + "pianola: routine 2: the pseudocode sends different commands\n",
     }
   })
+}
+
+test "check follows the path that the chosen pianist takes" with scenarios {
+  scenarios.run(check_with_a_slip, autostart: false, () => {
+    lever = Piano(3).sense(:lever)
+    write_file(
+      "rolls",
+      assemble("routine lever push {lever} eq jump_if_zero z beat sustain z: end"),
+    )
+    expect run_command("--pianist 3").exit_code == 1
+    expect run_command("").exit_code == 0
+  })
+}
+
+test "a routine gets a million steps by default" with scenarios {
+  with_rolls("routine a: jump a", () => {
+    expect run_command("check rolls").stdout
+      == "the same to the end: 0\nthe same for 1000000 steps: 1\n"
+  })
+}
+
+test "of the generated routines, every fourth may be tangled" {
+  for index, code in archive.unpack(generate(Generating { routines: 8, size: 2000 })) {
+    expect decompiler.decompile(routine.verify(code), 1).contains("goto") == (index % 4 == 3)
+  }
 }
 
 test "play says when it stops a routine that hasn't ended" with scenarios {
