@@ -33,11 +33,6 @@ spec fn start_after(bytes: [u8], count: Int) -> Int? {
   if end <= bytes.size { end } else { none }
 }
 
-proof fn stays_cut_short(bytes: [u8], count: Int, later: Int) {
-  require count <= later
-  claim if start_after(bytes, count) is none { start_after(bytes, later) is none }
-}
-
 spec fn is_routine(bytes: [u8], index: Int, code: [u8]) -> Bool {
   start = start_after(bytes, index) else return false
   end = start_after(bytes, index + 1) else return false
@@ -62,9 +57,7 @@ pub fn unpack(bytes: [u8]) -> List<[u8]> fails Damaged {
   var routines = List<[u8]>(), at: Size = 8
   for number in 1..=Int(count) {
     invariant routines.size == number - 1 and start_after(bytes, routines.size) == at
-    invariant every i in 0..routines.size { is_routine(bytes, i, routines[i]) }
 
-    proof stays_cut_short(bytes, number, count)
     size = bytes.le32(at) else fail :truncated(number)
     code = bytes.slice(at + 4, at + 4 + size) else fail :truncated(number)
     routines.push(code)

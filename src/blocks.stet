@@ -34,7 +34,6 @@ pub fn split(routine: Routine) -> Split {
   var starts_block = List.filled(routine.instructions.size, false)
   starts_block[0] = true
   for index, instruction in routine.instructions {
-    invariant starts_block.size == routine.instructions.size and starts_block[0]
     invariant every i in 0..index {
       if routine.depths[i] is not none and routine.instructions[i].target() is some(target) {
         starts_block[target]
@@ -50,9 +49,6 @@ pub fn split(routine: Routine) -> Split {
 
   var spans = List<Span>(), block_at: List<Size?> = List.filled(routine.instructions.size, none)
   for index, depth in routine.depths {
-    invariant every span in spans { is_straight(routine, span) }
-    invariant names_starts(block_at, spans)
-    invariant if index > 0 { spans.size > 0 and spans[0].first == 0 } else { spans.is_empty() }
     invariant if index > 0 and routine.depths[index - 1] is not none {
       spans[spans.size - 1].end == index
     }

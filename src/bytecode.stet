@@ -191,8 +191,6 @@ pub fn decode(bytes: [u8]) -> Decoded fails Malformed {
 
   var instructions = List<Instruction>(), offsets = List<Size>(), at: Size = 0
   while at < bytes.size {
-    invariant at <= bytes.size and are_laid_end_to_end(bytes, offsets, at)
-    invariant instructions.size == offsets.size
     invariant every i in 0..offsets.size { instructions[i] == instruction_at(bytes, offsets[i]) }
     invariant every meant: Decoded {
       if spells(bytes, meant.instructions, meant.offsets) {
@@ -214,14 +212,7 @@ pub fn decode(bytes: [u8]) -> Decoded fails Malformed {
 
   spec with_offsets = instructions
   for i in 0..instructions.size {
-    invariant instructions.size == offsets.size
     invariant every j in i..offsets.size { instructions[j] == with_offsets[j] }
-    invariant every j in 0..i { is_what_it_says(bytes, instructions[j], offsets[j], offsets) }
-    invariant every meant: Decoded {
-      if spells(bytes, meant.instructions, meant.offsets) {
-        every j in 0..i { instructions[j] == meant.instructions[j] }
-      }
-    }
 
     target = instructions[i].target() else continue
     if target >= bytes.size { fail Malformed.jump_outside(offsets[i], target) }

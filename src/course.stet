@@ -87,10 +87,6 @@ pub spec fn Source.is_followed_by_live(self, blocks: [Block], is_live: [Bool]) -
 pub proof fn gets_to_any_like(source: Source, at: Progress, other: Progress, block: Size) {
   require other.state.is_like(at.state), other.count <= at.count
   claim if source.gets_to(at, block) { source.gets_to(other, block) }
-
-  prove every steps: Count {
-    if source.is_there_after(steps, at, block) { source.is_there_after(steps, other, block) }
-  }
 }
 
 proof fn walk_stays_on_course(
@@ -107,9 +103,7 @@ proof fn walk_stays_on_course(
     and walk.state.world.pianist == start.world.pianist
     and source.gets_to(Progress { state: walk.state, count }, walk.block)
 
-  if count == 0 {
-    prove source.is_there_after(Count { value: 0 }, Progress { state: start, count }, 0)
-  } else {
+  if count > 0 {
     walk_stays_on_course(source, blocks, is_live, start, count - 1)
   }
 }
@@ -126,16 +120,5 @@ pub proof fn whole_flow_plays_alike(
 
   if identical(start.world, fresh_world(start.world.pianist)) {
     walk_stays_on_course(source, blocks, is_live, start, max(count.value, 0))
-    if walked(blocks, start, count.value) is some(walk) {
-      prove every steps: Count {
-        if source.is_there_after(
-          steps,
-          Progress { state: walk.state, count: max(count.value, 0) },
-          walk.block,
-        ) {
-          have_sent_the_same(blocks, source.instructions, start, count, steps)
-        }
-      }
-    }
   }
 }

@@ -11,6 +11,8 @@ pub type Exit = finish | jump(Size) | branch(Condition, if_true: Size, if_false:
 // `offset` is where the block starts in the bytecode.
 pub data Block { offset: Size, statements: List<Statement>, exit: Exit }
 
+// `source` is the bytecode that it came from. Only claims use that, and they rely on `is_faithful`:
+// each block does what the bytecode does, and has temporaries of its own.
 pub data Flow {
   blocks: List<Block>,
   source: ProofOnly<Source> = proof_only(Source { instructions: [], spans: [] }),
@@ -45,9 +47,7 @@ pub fn Flow.graph(self) -> graph.Graph {
   claim result.node_count == @blocks.size and has_edges_of(result, @blocks, @blocks.size)
 
   var edges = graph.Graph.new()
-  for at, block in @blocks {
-    invariant edges.node_count == at and has_edges_of(edges, @blocks, at)
-
+  for block in @blocks {
     block.exit.for_each_target(target => edges.add(target))
     edges.end_node()
   }

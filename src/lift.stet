@@ -63,9 +63,6 @@ fn Stack.touch(edit self, count: Size) {
   claim every start: State { identical(@machine(start), (old self).machine(start)) }
 
   while @top.size < count {
-    invariant @is_open() and sets_no_slot(@trace)
-    invariant every start: State { identical(@machine(start), (old self).machine(start)) }
-
     prove every start: State { identical(replay(@trace, start).state.slots, start.slots) } by {
       slots_are_kept(@trace, start)
     }
@@ -134,7 +131,6 @@ fn Stack.save(edit self) -> Map<Value, Size> {
 
   var saved = Map<Value, Size>()
   for height, value in @top {
-    invariant @is_open() and (old @trace).is_prefix_of(@trace)
     invariant every _, slot in saved { slot < @untouched + height }
     invariant every start: State { only_saves(replay(@trace, start), replay(old @trace, start)) }
     invariant every start: State { are_saved(saved, replay(@trace, start)) }

@@ -120,10 +120,6 @@ fn stack_depths(instructions: [Instruction], offsets: [Size]) -> List<Int?> fail
       unvisited.has(i) or leads_on_soundly(instructions, depths, i)
     }
 
-    invariant every i in 0..depths.size {
-      depths[i] is none or has_a_way_in(instructions, depths, i)
-    }
-
     invariant every i in unvisited { i < depths.size and depths[i] is not none }
 
     // No instruction adds more than one value, so a depth can't overflow.

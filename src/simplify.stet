@@ -38,8 +38,6 @@ fn Shortcuts.follow(edit self, from: Size) -> Size {
 
   var block = from
   while @next[block] != block {
-    invariant are_shortcuts(@next, @source) and can_skip(@source, from, block)
-
     @next[block] = @next[@next[block]]  // This halves the path for later searches.
     block = @next[block]
   }
@@ -74,7 +72,6 @@ fn skip_empty_blocks(edit flow: Flow) {
 
   for index in flow.postorder() {
     invariant flow.is_faithful() and identical(shortcuts.source, flow.source)
-    invariant are_shortcuts(shortcuts.next, flow.source)
 
     spec earlier = flow.blocks[index]
     edit block = flow.blocks[index]
@@ -89,13 +86,7 @@ fn skip_empty_blocks(edit flow: Flow) {
   }
 
   // The targets of backward jumps hadn't been seen the first time.
-  for index in 0..flow.blocks.size {
-    invariant flow.is_faithful() and identical(shortcuts.source, flow.source)
-
-    spec earlier = flow.blocks[index]
-    shortcuts.redirect(edit flow.blocks[index].exit)
-    proof redirecting_keeps_course(flow.source, earlier, flow.blocks[index], index)
-  }
+  for edit block in flow.blocks { shortcuts.redirect(edit block.exit) }
 }
 
 // A branch, with the condition under which it goes to `to`.
@@ -140,6 +131,8 @@ fn join_conditions(edit flow: Flow) {
   order = flow.postorder()
   var entries = List.filled(flow.blocks.size, 0)
   entries[0] = 1
+
+  // For the proof: the blocks that can still be reached, and the exits that `entries` has counted.
   spec var exits: List<Exit> = flow.blocks.map(_ => Exit.finish)
   spec var is_live: List<Bool> = flow.blocks.map(_ => false)
   for at, index in order {

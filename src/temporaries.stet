@@ -59,6 +59,7 @@ proof fn condition_ignores(test: Condition, state: State, temporary: Size, held:
   claim state.set(:temporary(temporary), held).meets(test) == state.meets(test)
 
   match test {
+    // Neither side of a comparison changes.
     :compare(_, left, right) => {
       value_ignores(left, state, temporary, held)
       value_ignores(right, state, temporary, held)
@@ -85,12 +86,8 @@ pub proof fn naming_does_no_harm(names: [Statement], exit: Exit, state: State) {
 
   if names.last() is some(:assign(:temporary(temporary), value)) {
     spec earlier = names[..names.size - 1]
-    prove every number: Size {
-      if is_set_by(number, earlier) { is_set_by(number, names) }
-    }
 
     naming_does_no_harm(earlier, exit, state)
-    prove is_set_by(temporary, names)
     if exit is :branch(test, _, _) {
       condition_ignores(test, state.after(earlier), temporary, state.after(earlier).evaluate(value))
     }

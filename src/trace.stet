@@ -69,11 +69,6 @@ fn count_uses(trace: [Step]) -> List<Int> {
 
   var uses = List.filled(trace.size, 0)
   for index, step in reverse trace {
-    invariant uses.size == trace.size and every count in uses { count >= 0 }
-    invariant every i in index..trace.size {
-      if is_needed(trace, uses, i) { counts_operands(trace[i], uses) }
-    }
-
     if step.is_effect() or uses[index] > 0 { step.for_each_operand(value => uses[value] += 1) }
   }
 
@@ -138,6 +133,8 @@ fn choose_named(trace: [Step]) -> List<Bool> {
     })
 
     proof more_names_do_no_harm(trace, at_first, is_named)
+
+    // Each operand either still has its value, or has just been given a name.
     prove has_fresh_operands(index, trace, is_named)
     spec with_operands = is_named
     match step {

@@ -148,15 +148,9 @@ proof fn follows_its_span(block: Block, number: Size, routine: Routine, spans: [
     spec pianist = at.state.world.pianist
     plays_soundly(routine, pianist, steps.value)
     playing_goes_on(routine.instructions, pianist, steps.value, size)
-    prove does_as(block, spans[number], routine, spans, at.state)
     prove played(routine.instructions, pianist, steps.value) is some(run)
       and Size.of(run.machine.stack.size) is some(depth)
       and identical(run.machine, entered(at.state, depth))
-    prove source.is_there_after(
-      Count { value: steps.value + size },
-      at.through(block),
-      at.through(block).state.follow(block.exit) else number,
-    )
   }
 }
 

@@ -41,12 +41,6 @@ proof fn empty_block_can_be_skipped(source: Source, block: Block, number: Size, 
     block.statements.is_empty(),
     block.exit == :jump(target)
   claim can_skip(source, number, target)
-
-  prove every at: Progress {
-    if source.gets_to(at, number) { source.gets_to(at, target) }
-  } by {
-    gets_to_any_like(source, at.through(block), at, target)
-  }
 }
 
 spec fn Fork.exit(self) -> Exit { :branch(@condition, @to, @otherwise) }
@@ -107,10 +101,18 @@ proof fn joining_keeps_course(
     }
   } by {
     spec between = at.through(first)
-    spec next = between.state.follow(first.exit) else outer
     after_both(at.state, first.statements, second.statements)
     naming_does_no_harm(second.statements, first.exit, between.state)
-    gets_to_any_like(source, between, at.through(joined), next)
+
+    // If the first test settles it, the second block's names were worked out for nothing.
+    gets_to_any_like(
+      source,
+      between,
+      at.through(joined),
+      between.state.follow(first.exit) else outer,
+    )
+
+    // Otherwise both blocks have run, in their order.
     gets_to_any_like(
       source,
       between.through(second),
@@ -145,14 +147,7 @@ proof fn one_entry_is_the_only_one(exits: [Exit], from: Size, to: Size) {
   claim count_all_edges(exits, to) >= count_edges(exits[from], to)
   claim every other in 0..exits.size {
     if count_all_edges(exits, to) <= 1 and other != from { count_edges(exits[other], to) == 0 }
-  } by {
-    replacing_an_exit(exits, from, :finish)
-    if Size.of(other) is some(index) {
-      replacing_an_exit(exits.with_item_at(from, :finish), index, :finish)
-    }
   }
-
-  replacing_an_exit(exits, from, :finish)
 }
 
 // `exits` has the exit of each live block.

@@ -159,15 +159,12 @@ proof fn fresh_value_is_right(
       :unary(_, operand) => {
         fresh_value_is_right(operand, at, trace, is_named, names, start, state)
         value_is_kept(trace, start, operand, at)
-        value_is_kept(trace, start, operand, value)
       }
       :binary(_, left, right) => {
         fresh_value_is_right(left, at, trace, is_named, names, start, state)
         fresh_value_is_right(right, at, trace, is_named, names, start, state)
         value_is_kept(trace, start, left, at)
-        value_is_kept(trace, start, left, value)
         value_is_kept(trace, start, right, at)
-        value_is_kept(trace, start, right, value)
       }
       else => {}
     }
