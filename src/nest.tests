@@ -89,3 +89,10 @@ test "leaving two loops at once is a goto" {
 test "code that was compiled from nested flow needs no goto" (seed: u32) {
   expect not decompile(verify(encode(generator.routine(seed, 1, 200, false))), 1).contains("goto")
 }
+
+test "work that's done before a return stays inside two loops" {
+  inner = "b: pedal jump_if_zero a beat soft lever jump_unless_zero b beat tempo end"
+  expect nested("a: beat wait {inner}")
+    == `loop { wait(beat()) while pedal() != 0 { soft(beat()) `
+      + `if lever() == 0 { tempo(beat()) return } } }`
+}
