@@ -18,7 +18,7 @@
 - An archive whose own framing is truncated, or that has bytes after its last routine, is refused whole.
 - A value that's computed and dropped within one block is left out. Every store is kept.
 - An expression of more than 15 terms gets a name, a condition joins at most 32 comparisons, and flow that's over 32 levels deep keeps its jumps.
-- `break` and `continue` are for the innermost loop. Leaving two loops at once is a `goto`, and so is skipping to a loop's last statements if an `if` can't do it.
+- `break` and `continue` are for the innermost loop. Code that's only reached from an inner loop, and goes on to the routine's end, is written in that loop. Any other way of leaving two loops at once is a `goto`, and so is skipping to a loop's last statements if an `if` can't do it.
 - `play` and `check` stop a routine after `--steps` instructions, a million by default. `play` reports that, and exits with 1. `check` counts it apart, as the same so far. Pseudocode is compiled to be played, so its steps aren't the bytecode's.
 - `play` refuses hand-written pseudocode that's nested more than about 256 deep.
 - Every fourth routine from `generate` may have tangled flow.

@@ -28,8 +28,12 @@ data WayOut {
   is_tested: Bool = false,  // Whether the loop's first or last block goes straight to it.
 }
 
-fn ways_out(flow: Flow, dominance: Dominance, header: Size) -> Map<Size, WayOut> {
-  members = members_of(dominance, header)
+fn ways_out(
+  flow: Flow,
+  dominance: Dominance,
+  header: Size,
+  members: Set<Size>,
+) -> Map<Size, WayOut> {
   var ways = Map<Size, WayOut>()
   for member in members {
     var is_first_or_last = member == header
@@ -57,10 +61,58 @@ fn ways_out(flow: Flow, dominance: Dominance, header: Size) -> Map<Size, WayOut>
   ways
 }
 
-// Returns the block that should follow the loop, or none if nothing leaves it. The other ways out
-// are written inside the loop, which needs no `goto` if they only lead to this one or return.
-pub fn break_target(flow: Flow, dominance: Dominance, header: Size) -> Size? {
-  best = try ways_out(flow, dominance, header).entry_list().max_by(entry => {
+// The `break` targets that have been chosen so far, by their loops' headers.
+pub type Breaks { flow: read Flow, dominance: read Dominance, chosen: Map<Size, Size?> = Map() }
+
+pub fn Breaks.new(flow: Flow, dominance: Dominance) -> Breaks { Breaks { flow, dominance } }
+
+// Returns the block that should follow the loop, or none if no `break` is needed. The other ways
+// out are written inside the loop, which needs no `goto` if they only lead to this one or return.
+// `levels` is how many more loops can be written inside this one.
+pub fn Breaks.target(edit self, header: Size, levels: Int) -> Size? {
+  if @chosen.get(header) is some(known) { return known }
+  members = members_of(@dominance, header)
+  var ways = ways_out(@flow, @dominance, header, members)
+
+  // A `break` can't leave two loops, and code that only returns can stay where it is.
+  enclosed = @enclosed_ways(header, members, levels)
+  ways.retain((block, way) => way.leads_on or not enclosed.has(block))
+
+  target = best_of(ways, @flow, @dominance, header)
+  @chosen[header] = target
+  target
+}
+
+// Returns the ways out of a loop that are only taken from inside some inner loop.
+fn Breaks.enclosed_ways(edit self, header: Size, members: Set<Size>, levels: Int) -> Set<Size> {
+  var enclosed = Set<Size>(), unvisited = copy @dominance.children(header)
+  while unvisited.pop() is some(block) {
+    if not members.has(block) { continue }
+    if levels <= 0 or not is_header(@dominance, block) {
+      unvisited.extend(@dominance.children(block))
+      continue
+    }
+
+    // The inner loop holds all of its header's region, apart from what follows its own `break`.
+    var after = @target(block, levels - 1)
+    if after is some(out) and not @dominance.dominates(block, out) { after = none }
+    var inside: List<Size> = [block]
+    while inside.pop() is some(held) {
+      if after == held {
+        unvisited.push(held)
+      } else if members.has(held) {
+        inside.extend(@dominance.children(held))
+      } else if not (after is some(out) and @dominance.count_edges(out, held) > 0) {
+        enclosed.add(held)
+      }
+    }
+  }
+
+  enclosed
+}
+
+fn best_of(ways: Map<Size, WayOut>, flow: Flow, dominance: Dominance, header: Size) -> Size? {
+  best = try ways.entry_list().max_by(entry => {
     (block, way) = (entry.key, entry.value)
     is_own = block != flow.finish() and dominance.dominates(header, block)
     if way.arrivals > 1 {

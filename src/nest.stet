@@ -36,7 +36,8 @@ fn Branch.flipped(self) -> Branch {
 
 type Nester {
   flow: read Flow,
-  dominance: Dominance,
+  dominance: read Dominance,
+  breaks: loops.Breaks,
   is_placed: List<Bool>,
   used_labels: Set<Size> = Set(),
   with_continue: Set<Size> = Set(),  // The headers of the loops that have one.
@@ -45,7 +46,8 @@ type Nester {
 
 pub fn nest(flow: Flow) -> Pseudocode {
   is_placed = List.filled(flow.blocks.size, false)
-  var nester = Nester { flow, dominance: Dominance(flow), is_placed }
+  dominance = Dominance(flow)
+  var nester = Nester { flow, dominance, breaks: loops.Breaks(flow, dominance), is_placed }
   nester.is_placed[flow.finish()] = true  // It's never written, since `return` stands for it.
   body = nester.follow_edge(0, Scope { next: flow.finish(), depth: 0 })
   Pseudocode { body, used_labels: nester.used_labels }
@@ -111,7 +113,7 @@ fn Nester.jump(edit self, target: Size, scope: Scope) -> Node {
 }
 
 fn Nester.write_loop(edit self, header: Size, edit sequence: Sequence) {
-  out = loops.break_target(@flow, @dominance, header)
+  out = @breaks.target(header, max_nesting - 1 - sequence.scope.depth)
   if out is some(block) and not @is_placed[block] { @place(block, edit sequence) }
 
   scope = Scope { ..sequence.scope.inner(header), innermost: Loop { header, out } }

@@ -43,6 +43,11 @@ try_shape "nested conditionals" 45 '
 try_shape "nested loops" 45 '
   for (i = 0; i < 80000; i++) print "a" i ": push 1 wait"
   while (i--) print "beat soft pedal jump_unless_zero a" i'
+try_shape "many returns from inside many loops" 55 '
+  for (i = 0; i < 40; i++) print "a" i ": push 1 wait"
+  for (j = 0; j < 100000; j++) print "pedal jump_unless_zero z" j
+  while (i--) print "beat soft pedal jump_unless_zero a" i
+  while (j--) print "z" j ": beat soft end"'
 try_shape "a ladder of tests" 4 '
   for (i = 0; i < 70000; i++) print "lever push", i, "eq jump_if_zero a" i, "beat soft jump z a" i ":"
   print "z: beat wait"'
