@@ -96,3 +96,10 @@ test "work that's done before a return stays inside two loops" {
     == `loop { wait(beat()) while pedal() != 0 { soft(beat()) `
       + `if lever() == 0 { tempo(beat()) return } } }`
 }
+
+test "a break goes to the loop's end, even if paths meet on one of the ways there" {
+  body = "pedal jump_if_zero b beat jump_unless_zero a beat soft b: beat wait"
+  expect nested("load v0 jump_if_zero z a: lever jump_if_zero z {body} z: beat tempo end")
+    == `if v0 != 0 { while lever() != 0 { if pedal() != 0 { if beat() != 0 { continue } `
+      + `soft(beat()) } wait(beat()) break } } tempo(beat())`
+}
