@@ -8,9 +8,10 @@ import ./recompiler { recompile }
 import ./routine { verify }
 
 // The jumps that a block may end with, apart from `return`.
-data Jumps { may_break: Bool = false }
+data Jumps { may_break: Bool = false, may_continue: Bool = false }
 
-type Author { rng: random.Rng }
+// `has_continued` is about the innermost loop.
+type Author { rng: random.Rng, has_continued: Bool = false }
 
 fn Author.command(edit self) -> Text { "wait({@rng.between(1, 9)})" }
 
@@ -45,17 +46,30 @@ fn Author.jump(edit self, jumps: Jumps) -> Text {
   match @rng.below(3) {
     0 => "return"
     1 if jumps.may_break => "break"
+    2 if jumps.may_continue => {
+      @has_continued = true
+      "continue"
+    }
     else => @command()
   }
 }
 
 fn Author.repetition(edit self, levels: Int) -> Text {
-  jumps = Jumps { may_break: true }
+  jumps = Jumps { may_break: true, may_continue: true }
   match @rng.below(4) {
-    0 => "loop \{ {@command()} if {@test()} \{ break } {@statements(levels, jumps)} }"
-    1 => "do \{ {@command()} {@statements(levels, jumps)} } while {@test()}"
-    else => "while {@test()} \{ {@statements(levels, jumps)} }"
+    0 => "loop \{ {@command()} if {@test()} \{ break } {@body(levels, jumps)} }"
+    1 => "do \{ {@command()} {@body(levels, Jumps { may_break: true })} } while {@test()}"
+    else => "while {@test()} \{ {@body(levels, jumps)} }"
   }
+}
+
+// A body can only end with a jump if it has some other way to go round.
+fn Author.body(edit self, levels: Int, jumps: Jumps) -> Text {
+  outer = replace(edit @has_continued, false)
+  var body = @statements(levels, jumps)
+  if @has_continued { body.add(" {@jump(jumps)}") }
+  @has_continued = outer
+  body
 }
 
 fn expect_no_goto(source: Str) {
@@ -77,6 +91,7 @@ test "nested flow comes back nested from inside an endless loop" {
   set_time_limit(120s)
   var author = Author { rng: random.new(2) }
   for _ in 0..5000 {
-    expect_no_goto("loop \{ {author.command()} {author.statements(3, Jumps {})} }")
+    body = author.statements(3, Jumps { may_continue: true })
+    expect_no_goto("loop \{ {author.command()} {body} }")
   }
 }
