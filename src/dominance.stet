@@ -11,6 +11,7 @@ data Entry {
   children: List<Size> = [],      // In reverse postorder, so edges between them mostly go forward.
   predecessors: List<Size> = [],  // In order of position.
   furthest_exit: Exit? = none,
+  exit_count: Int = 0,  // The edges that leave the region, apart from those to the finish.
 }
 
 // Blocks that no path reaches are in no region, and mustn't be asked about.
@@ -55,10 +56,15 @@ pub fn Dominance.new(flow: Flow) -> Dominance {
 
       reach = 2 * dominance.blocks[within].position + Int(not is_backward)
       dominance.note_exit(block, Exit { target, reach })
+
+      // Summed over a region, these two cancel just if the edge stays inside it.
+      dominance.blocks[block].exit_count += 1
+      dominance.blocks[within].exit_count -= 1
     }
 
     for child in copy dominance.children(block) {
       if dominance.blocks[child].furthest_exit is some(exit) { dominance.note_exit(block, exit) }
+      dominance.blocks[block].exit_count += dominance.blocks[child].exit_count
     }
   }
 
@@ -73,6 +79,12 @@ fn Dominance.note_exit(edit self, block: Size, exit: Exit) {
 
 // Of the blocks that a region leads to, apart from the finish, returns the one that's furthest out.
 pub fn Dominance.furthest_exit(self, block: Size) -> Size? { @blocks[block].furthest_exit?.target }
+
+// Returns the block that a region leads to, if there's just one apart from the finish.
+pub fn Dominance.only_exit(self, block: Size) -> Size? {
+  target = try @furthest_exit(block)
+  if @count_edges(block, target) == @blocks[block].exit_count { target } else { none }
+}
 
 pub fn Dominance.children(self, block: Size) -> [Size] { @blocks[block].children }
 

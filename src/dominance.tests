@@ -32,6 +32,13 @@ test "regions and their edges match the definition" (targets: [(Small, Small); 6
   for block in blocks {
     region = blocks.filter(other => not reached(targets, block).has(other))
     expect dominance.region_size(block) == region.size
+    exits = blocks.filter(to => {
+      to < 6
+        and not region.has(to)
+        and region.any(from => from < 6 and (targets[from].0 == to or targets[from].1 == to))
+    })
+
+    expect dominance.only_exit(block) == if exits.size == 1 { exits.first() } else { none }
     for other in blocks {
       expect dominance.dominates(block, other) == region.has(other)
       edges = region

@@ -112,6 +112,9 @@ fn Breaks.enclosed_ways(edit self, header: Size, members: Set<Size>, levels: Int
 }
 
 fn best_of(ways: Map<Size, WayOut>, flow: Flow, dominance: Dominance, header: Size) -> Size? {
+  // If all that goes on from here goes to one place, and by several ways, they each need a `break`.
+  if dominance.only_exit(header) is some(block) and ways[block].arrivals > 1 { return block }
+
   best = try ways.entry_list().max_by(entry => {
     (block, way) = (entry.key, entry.value)
     is_own = block != flow.finish() and dominance.dominates(header, block)
