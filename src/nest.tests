@@ -103,3 +103,10 @@ test "a break goes to the loop's end, even if paths meet on one of the ways ther
     == `if v0 != 0 { while lever() != 0 { if pedal() != 0 { if beat() != 0 { continue } `
       + `soft(beat()) } wait(beat()) break } } tempo(beat())`
 }
+
+test "skipping to a do's test is a continue" {
+  body = "pedal jump_if_zero b beat jump_unless_zero c beat soft b: beat tempo"
+  expect nested("a: beat wait {body} c: lever jump_unless_zero a end")
+    == `do { wait(beat()) if pedal() != 0 { if beat() != 0 { continue } soft(beat()) } `
+      + `tempo(beat()) } while lever() != 0`
+}
