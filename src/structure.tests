@@ -1,5 +1,7 @@
 // Makes up pseudocode that has no `goto`, compiles it, and expects none when that's decompiled.
-// Every statement can be reached, and every loop has a top of its own and can go round.
+// Every statement can be reached, and every loop has a top of its own and can go round. In a
+// `do`, code that ends with a jump has no `continue` inside it, since NOTES.md allows a `goto`
+// there.
 import random
 import ./comparison { compare }
 import ./decompiler { decompile }
@@ -8,7 +10,7 @@ import ./recompiler { recompile }
 import ./routine { verify }
 
 // The jumps that a block may end with, apart from `return`.
-data Jumps { may_break: Bool = false, may_continue: Bool = false }
+data Jumps { may_break: Bool = false, may_continue: Bool = false, is_in_do: Bool = false }
 
 // `has_continued` is about the innermost loop.
 type Author { rng: random.Rng, has_continued: Bool = false }
@@ -37,7 +39,10 @@ fn Author.statement(edit self, levels: Int, jumps: Jumps) -> Text {
 fn Author.arm(edit self, levels: Int, jumps: Jumps) -> Text {
   match @rng.below(4) {
     0 => @jump(jumps)
-    1 => "{@statements(levels, jumps)} {@jump(jumps)}"
+    1 => {
+      inner = Jumps { ..jumps, may_continue: jumps.may_continue and not jumps.is_in_do }
+      "{@statements(levels, inner)} {@jump(jumps)}"
+    }
     else => @statements(levels, jumps)
   }
 }
@@ -58,7 +63,7 @@ fn Author.repetition(edit self, levels: Int) -> Text {
   jumps = Jumps { may_break: true, may_continue: true }
   match @rng.below(4) {
     0 => "loop \{ {@command()} if {@test()} \{ break } {@body(levels, jumps)} }"
-    1 => "do \{ {@command()} {@body(levels, Jumps { may_break: true })} } while {@test()}"
+    1 => "do \{ {@command()} {@body(levels, Jumps { ..jumps, is_in_do: true })} } while {@test()}"
     else => "while {@test()} \{ {@body(levels, jumps)} }"
   }
 }
@@ -67,7 +72,7 @@ fn Author.repetition(edit self, levels: Int) -> Text {
 fn Author.body(edit self, levels: Int, jumps: Jumps) -> Text {
   outer = replace(edit @has_continued, false)
   var body = @statements(levels, jumps)
-  if @has_continued { body.add(" {@jump(jumps)}") }
+  if @has_continued and not jumps.is_in_do { body.add(" {@jump(jumps)}") }
   @has_continued = outer
   body
 }
