@@ -41,7 +41,8 @@ and then any operand, as in `push -5`, `load v3` or `jump top`. See examples/rol
 ## Pseudocode
 A statement is an assignment, a command such as `fade(v0, 8)`, `if … else if … else`, `while`,
 `do … while`, `loop`, `break`, `continue`, `return`, `goto` or a label. Every name belongs to the
-whole routine, and a `goto` may enter any block. `#` starts a comment.
+whole routine, and a `goto` may enter any block. In a `do`, `continue` goes to the test. `#` starts a
+comment.
 
 From the loosest to the tightest, the operators are `or`; `and`; the comparisons; `&`, `|`, `^`, `<<`
 and `>>`; `+` and `-`; `*`, `/` and `%`; and a leading `-`. The sensors, `abs`, `is_zero`, `min` and

@@ -21,11 +21,31 @@ fn members_of(dominance: Dominance, header: Size) -> Set<Size> {
   members
 }
 
+// Whether a loop only goes round by this block, which does nothing but test, and some path skips to
+// it past a place where others meet. That takes a `continue` in a `do`.
+fn is_skipped_to(
+  test: Size,
+  flow: Flow,
+  dominance: Dominance,
+  header: Size,
+  members: Set<Size>,
+) -> Bool {
+  dominance.count_edges(header, header) == 1
+    and flow.blocks[test].statements.is_empty()
+    and members.any(member => dominance.children(member).any(join => {
+      join != test
+        and members.has(join)
+        and dominance.count_entries(join) > 1
+        and dominance.count_edges(member, test) > dominance.count_edges(join, test)
+    }))
+}
+
 // A block that a loop's `break` might go to.
 data WayOut {
   arrivals: Int = 0,        // How many ways there are from the loop to it.
   leads_on: Bool = false,   // Whether it leads to code that's outside the header's region.
   is_tested: Bool = false,  // Whether the loop's first or last block goes straight to it.
+  ends_do: Bool = false,    // Whether it's the way out of a test that's skipped to.
 }
 
 fn ways_out(
@@ -36,11 +56,12 @@ fn ways_out(
 ) -> Map<Size, WayOut> {
   var ways = Map<Size, WayOut>()
   for member in members {
-    var is_first_or_last = member == header
-    flow.blocks[member].exit.for_each_target(target => is_first_or_last |= target == header)
+    var is_last = false
+    flow.blocks[member].exit.for_each_target(target => is_last |= target == header)
     flow.blocks[member].exit.for_each_target(target => if not members.has(target) {
       edit way = ways.get_or_insert(target, WayOut {})
-      way.is_tested |= is_first_or_last
+      way.is_tested |= is_last or member == header
+      way.ends_do |= is_last and is_skipped_to(member, flow, dominance, header, members)
       if target != flow.finish() and not dominance.dominates(header, target) {
         way.arrivals += 1
         way.leads_on = true
@@ -121,6 +142,8 @@ fn best_of(ways: Map<Size, WayOut>, flow: Flow, dominance: Dominance, header: Si
     if way.arrivals > 1 {
       // Of the places where paths meet, a compiler puts the loop's end last.
       (way.leads_on, true, is_own, Int(flow.blocks[block].offset))
+    } else if way.ends_do {
+      (way.leads_on, false, true, Int.max_value())
     } else {
       // A `while` reads well, but not if it has to hold the rest of the routine.
       size = if is_own { dominance.region_size(block) } else { 0 }

@@ -39,7 +39,6 @@ type Nester {
   dominance: read Dominance,
   breaks: loops.Breaks,
   is_placed: List<Bool>,
-  used_labels: Set<Size> = Set(),
   with_continue: Set<Size> = Set(),  // The headers of the loops that have one.
   with_break: Set<Size> = Set(),
 }
@@ -49,8 +48,7 @@ pub fn nest(flow: Flow) -> Pseudocode {
   dominance = Dominance(flow)
   var nester = Nester { flow, dominance, breaks: loops.Breaks(flow, dominance), is_placed }
   nester.is_placed[flow.finish()] = true  // It's never written, since `return` stands for it.
-  body = nester.follow_edge(0, Scope { next: flow.finish(), depth: 0 })
-  Pseudocode { body, used_labels: nester.used_labels }
+  Pseudocode(nester.follow_edge(0, Scope { next: flow.finish(), depth: 0 }))
 }
 
 // Returns the nodes that lead to `target`, with its whole region if that belongs here.
@@ -108,7 +106,6 @@ fn Nester.jump(edit self, target: Size, scope: Scope) -> Node {
   }
 
   if target == @flow.finish() { return :finish }
-  @used_labels.add(@flow.blocks[target].offset)
   :go_to(@flow.blocks[target].offset)
 }
 

@@ -19,19 +19,37 @@ pub type Node =
 pub data Arm { condition: Condition, body: List<Node> }
 
 // Returns the plainest loop that repeats `body`. A `continue` in a `do` would go to the test, so
-// that form is only for a body that has none.
+// that form is only for a body that has none yet.
 pub fn repeating(take body: List<Node>, has_continue: Bool) -> Node {
-  if body.first() is some(first) and first.break_condition() is some(condition) {
-    body.remove(0)
-    return :while_loop(condition.negated(), body)
+  first_test = body.first()?.break_condition()
+  if not has_continue and body.last()?.break_condition() is some(last_test) {
+    is_skipped_to = body.get(body.size - 2) is some(:label(test)) and use_continue(test, edit body)
+    if is_skipped_to or first_test is none {
+      body.pop()
+      return :do_while(body, last_test.negated())
+    }
   }
 
-  if not has_continue and body.last() is some(last) and last.break_condition() is some(condition) {
-    body.pop()
-    return :do_while(body, condition.negated())
+  condition = first_test else return :forever(body)
+  body.remove(0)
+  :while_loop(condition.negated(), body)
+}
+
+// Turns each `goto` to a `do`'s test into a `continue`, unless it's in an inner loop. Returns
+// whether there were any.
+fn use_continue(test: Size, edit nodes: [Node]) -> Bool {
+  var has_any = false
+  for edit node in nodes {
+    if node is :go_to(label) and label == test {
+      node = :continue_loop
+      has_any = true
+    } else if edit node is :choice(arms, otherwise) {
+      for edit arm in arms { has_any |= use_continue(test, edit arm.body) }
+      has_any |= use_continue(test, edit otherwise)
+    }
   }
 
-  :forever(body)
+  has_any
 }
 
 // If the node is just `if condition { break }`, returns the condition.
@@ -40,7 +58,27 @@ fn Node.break_condition(self) -> Condition? {
 }
 
 // Only the labels that some `goto` names are written.
-pub data Pseudocode { body: List<Node>, used_labels: Set<Size> }
+pub type Pseudocode { body: List<Node>, used_labels: Set<Size> }
+
+pub fn Pseudocode.new(take body: List<Node>) -> Pseudocode {
+  var used_labels = Set<Size>()
+  note_labels(body, edit used_labels)
+  Pseudocode { body, used_labels }
+}
+
+fn note_labels(nodes: [Node], edit used: Set<Size>) {
+  for node in nodes {
+    match node {
+      :go_to(label) => used.add(label)
+      :forever(body) | :while_loop(_, body) | :do_while(body, _) => note_labels(body, edit used)
+      :choice(arms, otherwise) => {
+        for arm in arms { note_labels(arm.body, edit used) }
+        note_labels(otherwise, edit used)
+      }
+      :statement(_) | :label(_) | :finish | :break_loop | :continue_loop => {}
+    }
+  }
+}
 
 pub fn Pseudocode.text(self, number: Int) -> Text {
   var out = "routine {number} "
