@@ -37,6 +37,13 @@ test "a long run of early returns doesn't creep to the right" {
   expect not text.contains("goto") and not text.contains(" ".repeat(14))
 }
 
+test "nor does one where only some of the returns do any work first" {
+  source =
+    List.filled_by(100, i => "beat jump_if_zero out pedal jump_if_zero a{i} beat soft end a{i}: ")
+  text = decompile(routine_of("{source.join("")} out: end"), 1)
+  expect not text.contains("goto") and not text.contains(" ".repeat(14))
+}
+
 test "a cycle with two entries keeps its jumps" {
   expect nested("lever jump_if_zero b a: push 1 wait b: push 2 wait jump a")
     == `if lever() == 0 { goto at_9 } at_6: wait(1) at_9: wait(2) goto at_6`
