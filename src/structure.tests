@@ -100,3 +100,13 @@ test "nested flow comes back nested from inside an endless loop" {
     expect_no_goto("loop \{ {author.command()} {body} }")
   }
 }
+
+test "flat flow never gets too deep to nest, however long it goes on" {
+  set_time_limit(120s)
+  var author = Author { rng: random.new(3) }
+  for _ in 0..500 {
+    expect_no_goto("{author.statements(1, Jumps {})} ".repeat(70))
+    body = author.statements(1, Jumps { may_break: true, may_continue: true })
+    expect_no_goto("while {author.test()} \{ {"{body} ".repeat(70)} }")
+  }
+}
