@@ -156,10 +156,16 @@ fn Nester.write_branch(edit self, branch: Branch, edit sequence: Sequence) {
     return @write_guard(if is_true_next { branch.flipped() } else { branch }, edit sequence)
   }
 
-  is_false_lighter = @weight(branch.if_false) < @weight(branch.if_true)
-  lighter_first = if is_false_lighter { branch.flipped() } else { branch }
-  if not @runs_on(lighter_first.if_true, scope) or @is_early_exit(lighter_first, scope) {
+  lighter_first = @lighter_first(branch)
+  if not @runs_on(lighter_first.if_true, scope) {
     @write_guard(lighter_first, edit sequence)
+  } else if @early_exits(lighter_first, scope) is some(exits) {
+    for exit in exits[..exits.size - 1] {
+      sequence.nodes.push(@guard(exit, scope))
+      @is_placed[exit.if_false] = true
+    }
+
+    @write_guard(exits[exits.size - 1], edit sequence)
   } else if not @runs_on(lighter_first.if_false, scope) {
     @write_guard(lighter_first.flipped(), edit sequence)
   } else {
@@ -167,18 +173,37 @@ fn Nester.write_branch(edit self, branch: Branch, edit sequence: Sequence) {
   }
 }
 
-// Whether the true arm is so much the shorter that it should end with a `return` or a `continue`,
-// to spare the false arm a level of nesting.
-fn Nester.is_early_exit(self, branch: Branch, scope: Scope) -> Bool {
-  (scope.next == @flow.finish() or (scope.next is some(next) and scope.innermost?.header == next))
-    and @weight(branch.if_false) > 4 + 4 * @weight(branch.if_true)
-    and (scope.next == branch.if_true or not @is_else_if(branch.if_false, scope))
+fn Nester.lighter_first(self, branch: Branch) -> Branch {
+  if @weight(branch.if_false) < @weight(branch.if_true) { branch.flipped() } else { branch }
 }
 
-// Writes an `if` whose one arm never runs off its end, and goes on with the false way after it.
+// Returns a branch and its `else if`s, if they're so much shorter than what's left that each true
+// arm should end with a `return` or a `continue`, to spare the rest a level of nesting.
+fn Nester.early_exits(self, first: Branch, scope: Scope) -> List<Branch>? {
+  next = try scope.next
+  if next != @flow.finish() and scope.innermost?.header != next { return none }
+
+  // An arm that's empty would be the `else`, so it ends the ladder.
+  var exits: List<Branch> = [first], last = first
+  while last.if_true != next and @is_else_if(last.if_false, scope) {
+    last = @lighter_first(@branch_of(last.if_false) else panic("an else-if is a branch"))
+    exits.push(last)
+  }
+
+  rest = @weight(last.if_false)
+  ladder = @weight(first.if_true) + @weight(first.if_false) - rest
+  if rest > 4 + 4 * ladder { exits } else { none }
+}
+
+// Returns an `if` whose one arm never runs off its end.
+fn Nester.guard(edit self, branch: Branch, scope: Scope) -> Node {
+  body = @follow_edge(branch.if_true, scope.inner(none))
+  :choice([Arm { condition: branch.condition, body }], [])
+}
+
+// Writes a guard, and goes on with the false way after it.
 fn Nester.write_guard(edit self, branch: Branch, edit sequence: Sequence) {
-  body = @follow_edge(branch.if_true, sequence.scope.inner(none))
-  sequence.nodes.push(:choice([Arm { condition: branch.condition, body }], []))
+  sequence.nodes.push(@guard(branch, sequence.scope))
   @go_to(branch.if_false, edit sequence)
 }
 

@@ -51,6 +51,9 @@ try_shape "many returns from inside many loops" 55 '
 try_shape "a ladder of tests" 4 '
   for (i = 0; i < 70000; i++) print "lever push", i, "eq jump_if_zero a" i, "beat soft jump z a" i ":"
   print "z: beat wait"'
+try_shape "a ladder of returns before a long tail" 8 '
+  for (i = 0; i < 20000; i++) print "lever push", i, "eq jump_if_zero a" i, "beat soft end a" i ":"
+  for (i = 0; i < 100000; i++) print "beat wait pedal jump_if_zero b" i, "beat soft b" i ":"'
 try_shape "one long condition" 4 '
   for (i = 0; i < 250000; i++) print "pedal jump_unless_zero z"; print "beat soft z: beat wait"'
 try_shape "jumps to jumps" 1 '
