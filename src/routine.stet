@@ -54,6 +54,16 @@ pub proof fn stack_effect_is_right(instruction: Instruction, machine: Machine) {
   }
 }
 
+// The ways on that `depths` follows are just those that an instruction can really take, as the top
+// of the stack is zero or isn't. So code is never refused for a path that doesn't exist.
+pub proof fn ways_on_are_right(instruction: Instruction, index: Int, zero: Machine, one: Machine) {
+  require zero.peek(0) == 0, one.peek(0) == 1
+  claim every to: Int {
+    (instruction.target() == to or (instruction.falls_through() and to == index + 1))
+      == (zero.next_index(instruction, index) == to or one.next_index(instruction, index) == to)
+  }
+}
+
 // However long a routine is played, it never takes more than the stack has or leaves its code, and
 // the stack has the same depth each time that it gets to the same instruction.
 pub proof fn plays_soundly(routine: Routine, pianist: u32, steps: Int) {
