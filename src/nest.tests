@@ -117,3 +117,18 @@ test "skipping to a do's test is a continue" {
     == `do { wait(beat()) if pedal() != 0 { if beat() != 0 { continue } soft(beat()) } `
       + `tempo(beat()) } while lever() != 0`
 }
+
+test "a do that's skipped to stays a do, even if it starts with a break" {
+  body =
+    "load v0 jump_if_zero z pedal jump_if_zero b beat jump_unless_zero c beat soft b: beat tempo"
+  expect nested("a: {body} c: lever jump_unless_zero a z: end")
+    == `do { if v0 == 0 { break } if pedal() != 0 { if beat() != 0 { continue } soft(beat()) } `
+      + `tempo(beat()) } while lever() != 0`
+}
+
+test "skipping to a do's test from an inner loop is a goto, since continue would repeat that loop" {
+  inner = "b: pedal jump_if_zero d beat soft beat jump_if_zero d beat swell load v0 jump_if_zero b"
+  rest = "jump c d: beat tempo load v1 jump_if_zero z c: lever jump_unless_zero a z: beat soft end"
+  text = nested("a: beat wait load v2 jump_if_zero c {inner} {rest}")
+  expect text.starts_with("do \{") and text.count("goto") == 1 and not text.contains("continue")
+}
