@@ -19,11 +19,20 @@ import ./routine { Routine }
 data Options { command: Command }
 
 type Command =
-  | decompile(file: cli.FileOrDash)       // print an archive as pseudocode
-  | play(file: cli.FileOrDash, Playing)   // list the commands that an archive or pseudocode sends
-  | check(file: cli.FileOrDash, Playing)  // play an archive and its pseudocode, and compare them
-  | assemble(file: cli.FileOrDash)        // make an archive from assembly text
-  | generate(Generating)                  // make up an archive
+  // print an archive as pseudocode
+  | decompile(file: cli.FileOrDash, Choice)
+  // list the commands that an archive or pseudocode sends
+  | play(file: cli.FileOrDash, Playing, Choice)
+  // play an archive and its pseudocode, and compare them
+  | check(file: cli.FileOrDash, Playing)
+  // make an archive from assembly text
+  | assemble(file: cli.FileOrDash)
+  // make up an archive
+  | generate(Generating)
+
+data Choice {
+  routine: Int? = none,  // handle only the routine with this number
+}
 
 data Playing {
   pianist: u32 = 1,        // a seed for how the hand lever is moved
@@ -37,6 +46,7 @@ data Generating {
 }
 
 Options is cli.Cli { command as "COMMAND" }
+Choice is cli.Cli { routine as "--routine N" }
 Playing is cli.Cli { pianist as "--pianist N", steps as "--steps N" }
 
 Generating is cli.Cli {
@@ -55,10 +65,27 @@ fn Problems.exit_code(self) -> u8 {
   if @has_any { 1 } else { 0 }
 }
 
-// Calls `handle` with each routine that's sound and its number, and reports the others.
-fn for_each_routine(input: [u8], handle: fn(edit Problems, Int, Routine)) -> Problems {
+fn Choice.includes(self, number: Int) -> Bool { @routine is none or @routine == number }
+
+fn Choice.insist_on(self, is_there: fn(Int) -> Bool) {
+  if @routine is some(number) and not is_there(number) {
+    fail error.other("there's no routine {number}")
+  }
+}
+
+// Calls `handle` with each chosen routine that's sound and its number, and reports those that
+// aren't.
+fn for_each_routine(
+  input: [u8],
+  choice: Choice,
+  handle: fn(edit Problems, Int, Routine),
+) -> Problems {
+  routines = archive.unpack(input)
+  choice.insist_on(number => 1 <= number <= routines.size)
+
   var problems = Problems {}
-  for index, code in archive.unpack(input) {
+  for index, code in routines {
+    if not choice.includes(index + 1) { continue }
     verified = routine.verify(code) catch refusal {
       problems.report(index + 1, "refused: {refusal}")
       continue
@@ -70,9 +97,9 @@ fn for_each_routine(input: [u8], handle: fn(edit Problems, Int, Routine)) -> Pro
   problems
 }
 
-fn decompile(input: [u8]) -> Problems {
+fn decompile(input: [u8], choice: Choice) -> Problems {
   var is_first = true
-  for_each_routine(input, (_, number, verified) => {
+  for_each_routine(input, choice, (_, number, verified) => {
     if not is_first { Console.print("") }
     is_first = false
     Console.print(decompiler.decompile(verified, number))
@@ -88,15 +115,19 @@ fn play_one(number: Int, instructions: [Instruction], playing: Playing, edit pro
   }
 }
 
-fn play(input: [u8], playing: Playing) -> Problems {
+fn play(input: [u8], playing: Playing, choice: Choice) -> Problems {
   if archive.has_magic(input) {
-    return for_each_routine(input, (edit problems, number, verified) => {
+    return for_each_routine(input, choice, (edit problems, number, verified) => {
       play_one(number, verified.instructions, playing, edit problems)
     })
   }
 
+  routines = recompiler.recompile(as_text(input))
+  choice.insist_on(number => routines.any(recompiled => recompiled.number == number))
+
   var problems = Problems {}
-  for recompiled in recompiler.recompile(as_text(input)) {
+  for recompiled in routines {
+    if not choice.includes(recompiled.number) { continue }
     play_one(recompiled.number, recompiled.instructions, playing, edit problems)
   }
 
@@ -106,7 +137,7 @@ fn play(input: [u8], playing: Playing) -> Problems {
 // `pseudocode_of` is the decompiler. It's a parameter so that a test can pass one that's wrong.
 fn check(input: [u8], playing: Playing, pseudocode_of: fn(Routine, Int) -> Text) -> Problems {
   var ended = 0, stopped = 0
-  found = for_each_routine(input, (edit problems, number, verified) => {
+  found = for_each_routine(input, Choice {}, (edit problems, number, verified) => {
     recovered = recompiler.recompile(pseudocode_of(verified, number)) catch mistake {
       panic("the decompiler wrote pseudocode that can't be read: {mistake}")
     }
@@ -149,8 +180,8 @@ fn write_archive(bytes: [u8]) -> Problems {
 
 fn run(command: Command) -> Problems {
   match command {
-    :decompile(file) => decompile(read(file))
-    :play(file, playing) => play(read(file), playing)
+    :decompile(file, choice) => decompile(read(file), choice)
+    :play(file, playing, choice) => play(read(file), playing, choice)
     :check(file, playing) => check(read(file), playing, decompiler.decompile)
     :assemble(file) => write_archive(assemble(read(file)))
     :generate(generating) => write_archive(generate(generating))

@@ -113,6 +113,40 @@ test "a refused routine doesn't stop the others" with scenarios {
   })
 }
 
+test "--routine handles and reports one routine, under its own number" with scenarios {
+  with_rolls(
+    "routine end routine push 1 routine push 7 dup drop store v3 load v3 sustain end",
+    () => {
+      expect run_command("decompile rolls --routine 3")
+        == CommandResult { stdout: "routine 3 \{\n  v3 = 7\n  sustain(v3)\n}\n" }
+      expect run_command("play rolls --routine 3")
+        == CommandResult { stdout: "routine 3\n  sustain(7)\n" }
+      expect run_command("{each("play", "decompile")} rolls --routine 2") == CommandResult {
+        exit_code: 1,
+        stderr: "pianola: routine 2: refused: the code is truncated: a path runs off its end\n",
+      }
+    },
+  )
+}
+
+test "--routine says if an archive has no such routine" with scenarios {
+  with_rolls("routine end routine end", () => {
+    number = each(-1, 0, 3)
+    expect run_command("{each("play", "decompile")} rolls --routine {number}")
+      == CommandResult { exit_code: 1, stderr: "pianola: there's no routine {number}\n" }
+  })
+}
+
+test "in pseudocode, --routine goes by the numbers that are written" with scenarios {
+  scenarios.run(main, autostart: false, () => {
+    text = `routine 7 { loop { } } routine 5 { soft(5) }`
+    expect run_command("play - --routine 5", input: text)
+      == CommandResult { stdout: "routine 5\n  soft(5)\n" }
+    expect run_command("play - --routine 2", input: text)
+      == CommandResult { exit_code: 1, stderr: "pianola: there's no routine 2\n" }
+  })
+}
+
 test "input that can't be used" with scenarios {
   with_rolls("routine end", () => {
     expect run_command("play x")
