@@ -7,9 +7,6 @@ import ./decompiler { decompile }
 import ./recompiler
 import ./samples { routine_of }
 
-// The routines here use only this many variables.
-const variable_count = 48
-
 // What code does next. `reads` means that it depends on a variable that hasn't been chosen yet.
 type Event = sends(value: i32, then: Size) | ends | spins | reads(Size)
 
@@ -48,14 +45,9 @@ data Pair { original: Size, recovered: Size, chosen: Map<Size, i32> = Map() }
 
 fn agrees_on_every_path(source: Str) -> Bool {
   routine = routine_of(source)
+  recovered = recompiler.recompile(decompile(routine, 1))[0].instructions
 
-  // The recompiler numbers variables as it meets them, so this first line has it keep their
-  // numbers.
-  names = List.filled_by(variable_count, i => "v{i} = 0 ").join("")
-  text = decompile(routine, 1).replace("routine 1 \{", "routine 1 \{ {names}")
-  recovered = recompiler.recompile(text)[0].instructions
-
-  var unvisited: List<Pair> = [Pair { original: 0, recovered: 2 * variable_count }]
+  var unvisited: List<Pair> = [Pair { original: 0, recovered: 0 }]
   var seen = Set<(Size, Size)>()
   while unvisited.pop() is some(pair) {
     expected = next_event(routine.instructions, pair.original, pair.chosen)

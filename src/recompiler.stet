@@ -3,12 +3,18 @@
 import scan
 import ./builder { Builder }
 import ./bytecode { Instruction }
+import ./names { Names }
 import ./operators { Binary }
 import ./piano { Action, Sensor }
 
 pub data Recompiled { number: Int, instructions: List<Instruction> }
 
 const word_bytes = ascii_set_where(c => c is 'a'..='z' | '0'..='9' | '_')
+
+const keywords: List<Text> = [
+  "routine", "if", "else", "while", "do", "loop", "break", "continue", "return", "goto", "and",
+  "or",
+]
 
 // A higher power binds more tightly. Each symbol comes before any that's a prefix of it.
 const infixes: List<(Text, Binary, Int)> = [
@@ -33,7 +39,7 @@ const infixes: List<(Text, Binary, Int)> = [
 // The labels that `continue` and `break` go to.
 data Loop { again: Size, out: Size }
 
-type Compiler { input: scan.Scanner, code: Builder = Builder(), variables: Map<Text, Size> = Map() }
+type Compiler { input: scan.Scanner, code: Builder = Builder(), names: Names = Names() }
 
 pub fn recompile(text: Str) -> List<Recompiled> fails scan.ParseError {
   var input = scan.new(text, scan.Comments { line: "#" }), routines = List<Recompiled>()
@@ -59,6 +65,10 @@ pub fn recompile(text: Str) -> List<Recompiled> fails scan.ParseError {
 
 fn Compiler.routine(edit self) -> List<Instruction> {
   @block(none)
+  if @names.first_slip() is some((name, at)) {
+    fail @input.error_at(at, "{name} is read, but is set nowhere in its routine")
+  }
+
   @code.add(:end)
   @code.finish()
 }
@@ -90,7 +100,11 @@ fn Compiler.statement(edit self, innermost: Loop?) {
     } else if Action.from_name(word) is some(action) {
       @call(:send(action))
     } else {
-      variable = @variable(word) else fail @mistake(word, "expected a statement")
+      if not (names.is_numbered(word) or (is_name(word) and @peek() == '=')) {
+        fail @mistake(word, "expected a statement")
+      }
+
+      variable = @names.set(word)
       @input.expect_token("=")
       @expression()
       @code.add(:store(variable))
@@ -198,8 +212,10 @@ fn Compiler.operand(edit self) {
     :push(value else fail @mistake(word, "this doesn't fit in 32 bits"))
   } else if function_named(word) is some(function) {
     return @call(function)
+  } else if names.is_numbered(word) or (is_name(word) and @peek() != '(') {
+    :load(@names.read(word, @input.offset() - word.size))
   } else {
-    :load(@variable(word) else fail @mistake(word, "expected a value"))
+    fail @mistake(word, "expected a value")
   }
 
   @code.add(instruction)
@@ -226,10 +242,17 @@ fn Compiler.call(edit self, function: Instruction) {
   @code.add(function)
 }
 
-// Variables, slots and temporaries all become variables, so there may be more than 256.
-fn Compiler.variable(edit self, name: Str) -> Size? {
-  if not (name.get(0) is some('v' | 's' | 't')) or name[1..].to_u64() is none { return none }
-  @variables.get_or_insert(name, @variables.size)
+fn is_name(word: Str) -> Bool {
+  word.get(0) is some('a'..='z')
+    and not keywords.has(word)
+    and Action.from_name(word) is none
+    and function_named(word) is none
+}
+
+// The first byte of the next token.
+fn Compiler.peek(self) -> u8? {
+  var ahead = @input
+  ahead.skip_to_token()
 }
 
 // Points at the word that was just read.

@@ -37,6 +37,12 @@ test "variables, slots and temporaries are apart" {
   expect heard(`v1 = 1 s1 = 2 t1 = 3 soft(v1 * 100 + s1 * 10 + t1 + v2)`) == "soft(123)"
 }
 
+test "a name of her own starts at 0, and may begin with a word of the pseudocode" {
+  name = each("x", "v", "t_1", "first_beat", "order", "android", "else2", "do_", "at_17", "end")
+  expect heard("if 1 \{ soft({name}) } {name} = 2 {name} = {name} + 1 soft({name})")
+    == "soft(0) soft(3)"
+}
+
 test "conditionals and loops" {
   choice = `if v0 == 0 { soft(0) } else if v0 == 1 { wait(1) } else { tempo(2) }`
   expect heard("while v0 < 3 \{ {choice} v0 = v0 + 1 }") == "soft(0) wait(1) tempo(2)"
@@ -55,10 +61,35 @@ fn mistake_in(body: Str) -> Text {
 
 test "a mistake is reported where it is" {
   expect mistake_in("hum(1)") == "2:1: expected a statement"
-  expect mistake_in("soft(x)") == "2:6: expected a value"
+  expect mistake_in("soft(X)") == "2:6: expected a value"
+  expect mistake_in("soft(hum())") == "2:6: expected a value"
   expect mistake_in("soft(2147483648)") == "2:6: this doesn't fit in 32 bits"
   expect mistake_in("break") == "2:1: this isn't in a loop"
   expect mistake_in("goto a") == "1:1: in this routine, no instruction has the label a"
   expect mistake_in("soft({"(".repeat(1000)}").ends_with("this is nested too deeply")
   expect mistake_in("loop \{".repeat(1000)).ends_with("this is nested too deeply")
+}
+
+test "a word of the pseudocode isn't a name" {
+  words = "routine if else while do loop break continue return goto and or abs is_zero min max "
+    + "loudness pedal beat lever swell fade sustain soft tempo accent wait"
+  for word in words.words() {
+    expect mistake_in("loop \{ {word} = 1 }") != "none"
+    expect mistake_in("soft({word})").contains("expected")
+  }
+}
+
+test "a name starts with a lower-case letter, and has no capitals" {
+  expect mistake_in("{each("_x", "1x", "Level", "leVel")} = 1") == "2:1: expected a statement"
+}
+
+test "a name that's read, but set nowhere in its routine, is a slip" {
+  name = each("levle", "x", "t", "v1x", "t_1", "u1")
+  expect mistake_in("level = 80\nswell({name}) soft(other) soft({name})")
+    == "3:7: {name} is read, but is set nowhere in its routine"
+  expect mistake_in("{name} = 1 } routine 2 \{\nswell({name})").starts_with("3:7: {name} is read")
+}
+
+test "the decompiler's kind of name needn't be set" {
+  expect heard(`soft(v3 + s4 + t5 + v01 + v256 + t99999999999999999999999)`) == "soft(0)"
 }
