@@ -7,6 +7,7 @@ import ./archive
 import ./assembler
 import ./bytecode { Instruction }
 import ./comparison
+import ./compiler
 import ./decompiler
 import ./encoder
 import ./generator
@@ -25,6 +26,8 @@ type Command =
   | play(file: cli.FileOrDash, Playing, Choice)
   // play an archive and its pseudocode, and compare them
   | check(file: cli.FileOrDash, Playing)
+  // make an archive from pseudocode
+  | compile(file: cli.FileOrDash, Compiling)
   // make an archive from assembly text
   | assemble(file: cli.FileOrDash)
   // make up an archive
@@ -39,6 +42,10 @@ data Playing {
   steps: u32 = 1_000_000,  // stop a routine after this many instructions
 }
 
+data Compiling {
+  output: cli.FileOrDash?,  // replace this file, and print nothing
+}
+
 data Generating {
   routines: u32 = 10,
   size: u32 = 100,  // the fewest instructions in each routine
@@ -48,6 +55,7 @@ data Generating {
 Options is cli.Cli { command as "COMMAND" }
 Choice is cli.Cli { routine as "--routine N" }
 Playing is cli.Cli { pianist as "--pianist N", steps as "--steps N" }
+Compiling is cli.Cli { output as "--output OUT" }
 
 Generating is cli.Cli {
   routines as "--routines N", size as "--size N", seed as "--seed N"
@@ -158,6 +166,42 @@ fn check(input: [u8], playing: Playing, pseudocode_of: fn(Routine, Int) -> Text)
   found
 }
 
+fn compile(file: cli.FileOrDash, compiling: Compiling) -> Problems {
+  bytes = compiler.compile(as_text(read(file)))
+  path = compiling.output?.path() else return write_archive(bytes)
+  save_archive(path, bytes)
+  Problems {}
+}
+
+// A save's last step is a sync, which can fail after the file has been replaced. A compile that
+// fails has to leave every file as it was, so that's undone.
+fn save_archive(path: Path, bytes: [u8]) {
+  before = contents_of(path)
+  io.save_or_print(path, add => add(bytes)) catch problem {
+    if contents_of(path) is :bytes(now) and now == bytes {
+      match before {
+        :missing => io.remove(path)
+        :bytes(earlier) => if earlier != now { io.save(path, earlier) }
+        :unreadable => {}
+      }
+    }
+
+    fail problem
+  }
+}
+
+// An output needn't be readable, as a pipe isn't.
+type Contents = missing | bytes(List<u8>) | unreadable
+
+fn contents_of(path: Path) -> Contents {
+  {
+    stat = io.stat(path) else return :missing
+    if stat.kind == :file { :bytes(io.read(path)) } else { :unreadable }
+  } catch _ {
+    :unreadable
+  }
+}
+
 fn assemble(input: [u8]) -> List<u8> {
   archive.pack(assembler.assemble(as_text(input)).map(code => encoder.encode(code)))
 }
@@ -183,6 +227,7 @@ fn run(command: Command) -> Problems {
     :decompile(file, choice) => decompile(read(file), choice)
     :play(file, playing, choice) => play(read(file), playing, choice)
     :check(file, playing) => check(read(file), playing, decompiler.decompile)
+    :compile(file, compiling) => compile(file, compiling)
     :assemble(file) => write_archive(assemble(read(file)))
     :generate(generating) => write_archive(generate(generating))
   }

@@ -1,5 +1,8 @@
 // These tests run the real main on a simulated machine.
-import server/scenarios { CommandResult, read_file_bytes, run_command, start_command, write_file }
+import server/scenarios {
+  CommandResult, check_all_or_nothing, main_host, read_file_bytes, run_command, start_command,
+  write_file,
+}
 import ./piano { Piano }
 
 // Runs a test's commands on a machine where the file `rolls` has these routines.
@@ -167,5 +170,101 @@ test "a reader that goes away ends the tool with 141" with scenarios {
     process = start_command("play rolls")
     process.close_output()
     expect process.wait_for_exit(1m) == 141
+  })
+}
+
+test "compile writes an archive that plays as its pseudocode does" with scenarios {
+  with_rolls("", () => {
+    steps = List.filled_by(300, i => {
+      "t{i + 1} = total + {i + 1} total = t{i + 1} * t{i + 1} % 101\n"
+    })
+
+    write_file(
+      "new.txt",
+      """
+        routine 1 \{
+          v0 = 9
+          first_beat = 3
+          wait(first_beat)
+          level = 40
+          while level < 70 \{
+            swell(level + lift)  # lift is 0 the first time
+            t1 = level / 10
+            lift = t1 * t1
+            level = level + 10
+          }
+          fade(v0, beat())
+        }
+
+        routine 2 \{ {steps.join("")} swell(total) }
+        """,
+    )
+
+    expect run_command("compile new.txt --output new.bin") == CommandResult {}
+    expect run_command("play {each("new.bin", "new.txt")}") == CommandResult {
+      stdout: "routine 1\n  wait(3)\n  swell(40)\n  swell(66)\n  swell(85)\n  fade(9, 3)\n"
+        + "routine 2\n  swell(96)\n",
+    }
+  })
+}
+
+test "compile prints its archive, or replaces the very file that it read" with scenarios {
+  with_rolls("", () => {
+    expected = assemble("routine push 9 swell end")
+    write_file("text", `routine 1 { swell(9) }`)
+    printed = run_command(each("compile text", "compile text --output -"))
+    expect printed == CommandResult { stdout: as_text(expected) }
+    expect run_command("compile text --output text") == CommandResult {}
+    expect read_file_bytes("text") == expected
+  })
+}
+
+test "a refused compile says why, and writes nothing" with scenarios {
+  with_rolls("routine end", () => {
+    (text, reason) = each(
+      (
+        "routine 1 \{ wait(1) }\nroutine 2 \{ level = 80 swell(levle) }",
+        "levle is read, but is set nowhere in its routine, on line 2, column 30",
+      ),
+      (
+        `routine 1 { swell(120) wait(4) } routine 3 { v3 = 7 sustain(v3) }`,
+        "routine 3 is where routine 2 should be: number them 1, 2, 3 and so on",
+      ),
+      ("", "there are no routines to compile"),
+      ("ROLL", "expected `routine`, on line 1, column 1"),
+    )
+
+    expect run_command("compile - {each("", "--output rolls", "--output new")}", input: text)
+      == CommandResult { exit_code: 1, stderr: "pianola: {reason}\n" }
+    expect read_file_bytes("rolls") == assemble("routine end") and read_file_bytes("new") is none
+  })
+}
+
+test "compile exits with 2 for a file that it can't read or write" with scenarios {
+  with_rolls("", () => {
+    expect run_command("compile x")
+      == CommandResult { exit_code: 2, stderr: "pianola: \"x\": no such file or folder\n" }
+    expect run_command("compile - --output x/y", input: `routine 1 { }`)
+      == CommandResult { exit_code: 2, stderr: "pianola: \"x/y\": no such file or folder\n" }
+  })
+}
+
+test "OUT is replaced whole or not at all, whatever fails" with scenarios {
+  with_rolls("routine end", () => {
+    check_all_or_nothing("compile - --output rolls", input: `routine 1 { swell(9) }`)
+  })
+}
+
+test "if the disk fails, compile's exit code says whether OUT was replaced" with scenarios {
+  with_rolls("routine end", () => {
+    (out, changes) = (each("rolls", "new"), each(0..8))
+    before = read_file_bytes(out)
+    main_host().edit_disk(disk => disk.failing_changes = [changes])
+    exit_code = run_command("compile - --output {out}", input: `routine 1 { swell(9) }`).exit_code
+    if exit_code == 0 {
+      expect read_file_bytes(out) == assemble("routine push 9 swell end")
+    } else {
+      expect exit_code == 2 and read_file_bytes(out) == before
+    }
   })
 }

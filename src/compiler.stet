@@ -1,0 +1,47 @@
+// Turns pseudocode into an archive. `recompiler` reads the text, and `allocation` finds its names
+// their variables.
+import ./allocation
+import ./archive
+import ./encoder
+import ./recompiler { Recompiled }
+import ./routine
+
+// Each Int is a routine's number.
+pub type Refusal = no_routines | misnumbered(found: Int, expected: Int) | does_not_fit(Int)
+
+Refusal is Shown {
+  fn text(self) -> Text {
+    match self {
+      :no_routines => "there are no routines to compile"
+      :misnumbered(found, expected) =>
+        "routine {found} is where routine {expected} should be: number them 1, 2, 3 and so on"
+      :does_not_fit(number) => "routine {number}: its names don't fit in the roll's 256 variables"
+    }
+  }
+}
+
+pub fn compile(text: Str) -> List<u8> {
+  var routines = List<List<u8>>()
+  for index, written in read_routines(text) {
+    if written.number != index + 1 { fail Refusal.misnumbered(written.number, index + 1) }
+    routines.push(code_of(written))
+  }
+
+  archive.pack(routines)
+}
+
+fn read_routines(text: Str) -> List<Recompiled> {
+  routines = recompiler.recompile(text)
+  if routines.is_empty() { fail Refusal.no_routines }
+  routines
+}
+
+// Reads the bytes back as a player would, so that a bug here can't put a damaged routine on a roll.
+fn code_of(written: Recompiled) -> List<u8> {
+  allocated =
+    allocation.allocate(written.instructions) else fail Refusal.does_not_fit(written.number)
+  code = encoder.encode(allocated)
+  verified = routine.verify(code) catch refusal { panic("compiled code is damaged: {refusal}") }
+  if verified.instructions != allocated { panic("compiled code doesn't read back") }
+  code
+}
