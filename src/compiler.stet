@@ -2,12 +2,18 @@
 // their variables.
 import ./allocation
 import ./archive
+import ./decompiler
 import ./encoder
 import ./recompiler { Recompiled }
 import ./routine
 
 // Each Int is a routine's number.
-pub type Refusal = no_routines | misnumbered(found: Int, expected: Int) | does_not_fit(Int)
+pub type Refusal =
+  | no_routines
+  | misnumbered(found: Int, expected: Int)
+  | repeated(Int)
+  | not_in_archive(Int)
+  | does_not_fit(Int)
 
 Refusal is Shown {
   fn text(self) -> Text {
@@ -15,6 +21,8 @@ Refusal is Shown {
       :no_routines => "there are no routines to compile"
       :misnumbered(found, expected) =>
         "routine {found} is where routine {expected} should be: number them 1, 2, 3 and so on"
+      :repeated(number) => "routine {number} is there twice"
+      :not_in_archive(number) => "the archive has no routine {number}"
       :does_not_fit(number) => "routine {number}: its names don't fit in the roll's 256 variables"
     }
   }
@@ -28,6 +36,28 @@ pub fn compile(text: Str) -> List<u8> {
   }
 
   archive.pack(routines)
+}
+
+// Returns the archive `crate`, with each routine of the text in place of the one with its number.
+pub fn compile_into(text: Str, crate: [u8]) -> List<u8> {
+  archive.pack(mend(archive.unpack(crate), read_routines(text)))
+}
+
+fn mend(originals: [[u8]], mends: [Recompiled]) -> List<List<u8>> {
+  var routines = originals.map(code => copy code), numbers = Set<Int>()
+  for written in mends {
+    original = originals.get(written.number - 1) else fail Refusal.not_in_archive(written.number)
+    if not numbers.add(written.number) { fail Refusal.repeated(written.number) }
+    if not is_unedited(written, original) { routines[written.number - 1] = code_of(written) }
+  }
+
+  routines
+}
+
+// A damaged routine has no pseudocode, so anything in its place is an edit.
+fn is_unedited(written: Recompiled, original: [u8]) -> Bool {
+  verified = routine.verify(original) catch _ { return false }
+  recompiler.reads_alike(written.text, decompiler.decompile(verified, written.number))
 }
 
 fn read_routines(text: Str) -> List<Recompiled> {

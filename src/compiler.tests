@@ -56,3 +56,64 @@ test "a generated routine decompiles, compiles and plays as it did" (seed: u32, 
 test "so does one that has thousands of names" {
   expect_round_trip(generator.routine(1, 1, 60_000, each(false, true)), 1)
 }
+
+// Each of these would come out as other bytes if it were decompiled and compiled. The second is
+// damaged.
+const first = "routine push 1 dup soft soft end "
+const second = "routine push 5 "
+const third = "routine push 7 dup drop store v3 load v3 sustain end push 1 "
+
+test "a mend replaces just the routines that it has, in any order, even a damaged one" {
+  crate = archive_of(first + second + third)
+  expect compile_into(`routine 3 { wait(3) } routine 1 { wait(1) }`, crate)
+    == archive_of("routine push 1 wait end {second} routine push 3 wait end")
+  expect compile_into(`routine 2 { }`, crate) == archive_of("{first} routine end {third}")
+}
+
+test "a routine keeps its bytes unless more than its comments and spaces are edited" {
+  crate = archive_of(first + second + third)
+  expect compile_into("routine 3\{v3=7 # the depth\n\nsustain( v3 )} # }", crate) == crate
+  expect compile_into(`routine 3 { v3 = (7) sustain(v3) }`, crate)
+    == archive_of("{first} {second} routine push 7 store v3 load v3 sustain end")
+}
+
+test "another routine's text is an edit" {
+  expect compile_into(`routine 2 { soft(1) soft(1) }`, archive_of(first + third))
+    == archive_of("{first} routine push 1 soft push 1 soft end")
+}
+
+test "a routine that wouldn't fit keeps its bytes, until it's edited" {
+  crate = archive_of("routine {"beat push 1 wait ".repeat(257)} {"soft ".repeat(257)} end")
+  text = decompile(routine.verify(archive.unpack(crate)[0]), 1)
+  expect compile_into(text, crate) == crate
+  expect compile_into(text.replace("wait(1)", "wait(2)"), crate) fails Refusal.does_not_fit(1)
+}
+
+test "a mend is refused for a number that's repeated or that the archive lacks" {
+  crate = archive_of(first + second)
+  same = `routine 1 { soft(1) soft(1) } `
+  expect compile_into(
+    "{same} routine 2 \{ } {each(same, `routine 1 { }`)}",
+    crate,
+  ) fails Refusal.repeated(1)
+  expect compile_into(`routine 3 { }`, crate) fails Refusal.not_in_archive(3)
+  expect compile_into(`routine 0 { }`, crate) fails Refusal.not_in_archive(0)
+  expect compile_into("", crate) fails Refusal.no_routines
+}
+
+test "an archive with broken framing can't be mended" {
+  crate = archive_of(first + second)
+  expect compile_into(`routine 1 { }`, crate[..crate.size - 1]) fails archive.Damaged.truncated(2)
+}
+
+test "editing one line of a generated crate changes just that routine" (seed: u32, choice: u8) {
+  routines = List.filled_by(4, i => encoder.encode(generator.routine(seed, i, 60, true)))
+  var texts = List.filled_by(4, i => decompile(routine.verify(routines[i]), i + 1))
+  edited = choice % 4
+  texts[edited] =
+    texts[edited].replace("routine {edited + 1} \{", "routine {edited + 1} \{ soft(1)")
+  mended = compile_into(texts.join("\n"), archive.pack(routines))
+  for index, code in archive.unpack(mended) {
+    expect (code == routines[index]) == (index != edited)
+  }
+}

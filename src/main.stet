@@ -43,6 +43,7 @@ data Playing {
 }
 
 data Compiling {
+  into: cli.FileOrDash?,    // start from this archive, and replace the routines that were edited
   output: cli.FileOrDash?,  // replace this file, and print nothing
 }
 
@@ -55,7 +56,7 @@ data Generating {
 Options is cli.Cli { command as "COMMAND" }
 Choice is cli.Cli { routine as "--routine N" }
 Playing is cli.Cli { pianist as "--pianist N", steps as "--steps N" }
-Compiling is cli.Cli { output as "--output OUT" }
+Compiling is cli.Cli { into as "--into ARCHIVE", output as "--output OUT" }
 
 Generating is cli.Cli {
   routines as "--routines N", size as "--size N", seed as "--seed N"
@@ -167,7 +168,14 @@ fn check(input: [u8], playing: Playing, pseudocode_of: fn(Routine, Int) -> Text)
 }
 
 fn compile(file: cli.FileOrDash, compiling: Compiling) -> Problems {
-  bytes = compiler.compile(as_text(read(file)))
+  input = read(file)
+  bytes = if compiling.into is some(into) {
+    crate = read(into)
+    compiler.compile_into(as_text(input), crate)
+  } else {
+    compiler.compile(as_text(input))
+  }
+
   path = compiling.output?.path() else return write_archive(bytes)
   save_archive(path, bytes)
   Problems {}
@@ -222,6 +230,11 @@ fn write_archive(bytes: [u8]) -> Problems {
   Problems {}
 }
 
+fn Command.reads_stdin_twice(self) -> Bool {
+  :compile(file, compiling) = self else return false
+  file.file() is none and compiling.into is some(into) and into.file() is none
+}
+
 fn run(command: Command) -> Problems {
   match command {
     :decompile(file, choice) => decompile(read(file), choice)
@@ -238,6 +251,10 @@ fn main() -> u8 {
   claim if comparison.compare returned :different { result != 0 }
 
   options = cli.read<Options>("pianola") catch e { return cli.report(e) }
+  if options.command.reads_stdin_twice() {
+    return cli.report(cli.invalid("pianola", "FILE and ARCHIVE can't both be standard input"))
+  }
+
   problems = run(options.command) catch e {
     return match e {
       io.Error(problem) => io.report(2, "pianola: {problem}")

@@ -268,3 +268,62 @@ test "if the disk fails, compile's exit code says whether OUT was replaced" with
     }
   })
 }
+
+// Routines 2 and 4 are damaged, and routine 3 has bytes that its pseudocode doesn't show.
+fn sample_crate() -> List<u8> {
+  archive.pack([
+    [0x08, 120, 0x60, 0x08, 4, 0x66, 0],
+    [0x08, 5, 0x09, 1],
+    [0x09, 7, 0, 0, 0, 0x10, 0x11, 0x0b, 3, 0x0a, 3, 0x62, 0, 0x08, 1, 0x66, 0],
+    [0x08, 1, 0x01, 1, 0, 0, 0],
+  ])
+}
+
+test "a crate is mended in place, and its other damage isn't reported" with scenarios {
+  with_rolls("", () => {
+    write_file("crate", sample_crate())
+    write_file("mend", `routine 4 { depth = 30 soft(depth) } routine 1 { swell(90) wait(4) }`)
+    expect run_command("compile mend --into crate --output crate") == CommandResult {}
+    expect run_command("play crate") == CommandResult {
+      exit_code: 1,
+      stdout: "routine 1\n  swell(90)\n  wait(4)\nroutine 3\n  sustain(7)\nroutine 4\n  soft(30)\n",
+      stderr: "pianola: routine 2: refused: the code is truncated in the instruction at byte 2\n",
+    }
+  })
+}
+
+test "a crate with nothing to mend comes out as it went in" with scenarios {
+  with_rolls("", () => {
+    text = "# nothing to mend here\nroutine 1 \{ swell(120) wait( 4 ) }\n\n"
+      + "routine 3 \{\n    v3=7  # the depth\n\n    sustain(v3)\n}\n"
+    write_file("crate", sample_crate())
+    write_file("mend", text)
+    expected = CommandResult { stdout: as_text(sample_crate()) }
+    expect run_command("compile - --into crate", input: text) == expected
+    expect run_command("compile mend --into -", input: sample_crate()) == expected
+  })
+}
+
+test "a mend that's refused halfway leaves the crate as it was" with scenarios {
+  with_rolls("routine end", () => {
+    text = `routine 1 { soft(1) } routine 2 { }`
+    expect run_command("compile - --into rolls --output rolls", input: text)
+      == CommandResult { exit_code: 1, stderr: "pianola: the archive has no routine 2\n" }
+    expect read_file_bytes("rolls") == assemble("routine end")
+  })
+}
+
+test "an ARCHIVE that can't be read is exit 2, whatever the text is" with scenarios {
+  with_rolls("", () => {
+    expect run_command("compile - --into x", input: [0xff])
+      == CommandResult { exit_code: 2, stderr: "pianola: \"x\": no such file or folder\n" }
+    both = run_command("compile - --into -", input: `routine 1 { }`)
+    expect both.exit_code == 2 and both.stdout == "" and both.stderr.contains("standard input")
+  })
+}
+
+test "a crate is mended whole or not at all, whatever fails" with scenarios {
+  with_rolls("routine end routine beat soft end", () => {
+    check_all_or_nothing("compile - --into rolls --output rolls", input: `routine 1 { swell(9) }`)
+  })
+}

@@ -1,4 +1,4 @@
-// Reads pseudocode text back into instructions, so that it can be played. It shares no table or
+// Reads pseudocode text back into instructions, to be played or compiled. It shares no table or
 // tree with the code that writes pseudocode, so playing both is a fair test of the decompiler.
 import scan
 import ./builder { Builder }
@@ -7,8 +7,10 @@ import ./names { Names }
 import ./operators { Binary }
 import ./piano { Action, Sensor }
 
-pub data Recompiled { number: Int, instructions: List<Instruction> }
+// `text` is the routine as it's written, from `routine` to its last brace.
+pub data Recompiled { number: Int, text: Str, instructions: List<Instruction> }
 
+const comments = scan.Comments { line: "#" }
 const word_bytes = ascii_set_where(c => c is 'a'..='z' | '0'..='9' | '_')
 
 const keywords: List<Text> = [
@@ -42,7 +44,7 @@ data Loop { again: Size, out: Size }
 type Compiler { input: scan.Scanner, code: Builder = Builder(), names: Names = Names() }
 
 pub fn recompile(text: Str) -> List<Recompiled> fails scan.ParseError {
-  var input = scan.new(text, scan.Comments { line: "#" }), routines = List<Recompiled>()
+  var input = scan.new(text, comments), routines = List<Recompiled>()
   while input.skip_to_token() is not none {
     start = input.offset()
     if not input.eat_keyword("routine", word_bytes) { fail input.error("expected `routine`") }
@@ -56,11 +58,26 @@ pub fn recompile(text: Str) -> List<Recompiled> fails scan.ParseError {
       }
     }
 
-    routines.push(Recompiled { number, instructions })
     input = compiler.input
+    routines.push(Recompiled { number, text: input.text_since(start), instructions })
   }
 
   routines
+}
+
+// Whether two texts are the same, apart from comments, spaces and line breaks. A space that parts
+// two words still counts, since `return v0 = 1` isn't `returnv0 = 1`.
+pub fn reads_alike(one: Str, other: Str) -> Bool {
+  var left = scan.new(one, comments), right = scan.new(other, comments)
+  loop {
+    word = left.eat_word(word_bytes)
+    if word != right.eat_word(word_bytes) { return false }
+    if word.is_empty() {
+      symbol = left.next()
+      if symbol != right.next() { return false }
+      if symbol is none { return true }
+    }
+  }
 }
 
 fn Compiler.routine(edit self) -> List<Instruction> {

@@ -27,8 +27,8 @@ test "every two operators bind as FORMAT.md says, and from the left if they're l
         "(v0 {first} v1) {second} v2"
       }
 
-      expect recompile("routine 1 \{ soft(v0 {first} v1 {second} v2) }")
-        == recompile("routine 1 \{ soft({grouped}) }")
+      expect recompile("routine 1 \{ soft(v0 {first} v1 {second} v2) }")[0].instructions
+        == recompile("routine 1 \{ soft({grouped}) }")[0].instructions
     }
   }
 }
@@ -92,4 +92,17 @@ test "a name that's read, but set nowhere in its routine, is a slip" {
 
 test "the decompiler's kind of name needn't be set" {
   expect heard(`soft(v3 + s4 + t5 + v01 + v256 + t99999999999999999999999)`) == "soft(0)"
+}
+
+test "texts read alike if they differ only in comments, spaces and line breaks" {
+  text = "if v0 <= -1 \{\n  return\n}\nv1 = 2"
+  expect reads_alike(text, "# é }\r\nif\tv0<=- 1\{return# no\n}v1=2 # end")
+  replacement = each("", "9", "+")
+  for index in 0..text.size {
+    if text[index].is_space() { continue }
+    changed = "{text[..index]}{replacement}{text[index + 1..]}"
+    expect not reads_alike(text, changed) and not reads_alike(changed, text)
+  }
+
+  expect not reads_alike("return v0 = 1", "returnv0 = 1")
 }
