@@ -4,6 +4,7 @@
 // A name is *in use* at each instruction that mentions it, and wherever some path goes on to read
 // it without setting it first. Two names can share a home if they're never in use together. One
 // that can be read before it's set is in use from the start, so nothing spoils its 0.
+import graph
 import ./bytecode { Instruction, variable_count }
 import ./variable_set { VariableSet }
 
@@ -21,7 +22,7 @@ pub fn allocate(instructions: [Instruction]) -> List<Instruction>? {
   var homes: List<u8?> = List.filled_by(variable_count, variable => u8(variable))
   for name in variable_count..mentions.size {
     if mentions[name].any(at => instructions[at] is :store(_)) {
-      homes.push(try take_home(search.in_use(name, mentions[name]), edit taken))
+      homes.push(try take_home(search.in_use(mentions[name]), edit taken))
     } else {
       homes.push(none)
     }
@@ -43,35 +44,37 @@ fn list_mentions(instructions: [Instruction]) -> List<List<Size>> {
   mentions
 }
 
-// For each instruction, `ways_in` has those that lead to it, and `visitors` has the last name that
-// was found in use there.
-type Search { instructions: [Instruction], ways_in: List<List<Size>>, visitors: List<Size?> }
+// `ways_in` leads from each instruction to those that can come just before it. It and `is_found`
+// are compact, since a search of tangled flow spends most of its time waiting for memory.
+type Search { instructions: [Instruction], ways_in: graph.Graph, is_found: List<Bool> }
 
 fn Search.new(instructions: [Instruction]) -> Search {
-  var ways_in = List.filled(instructions.size, List<Size>())
+  var edges = List<(Int, Int)>()
   for at, instruction in instructions {
-    if instruction.falls_through() { ways_in[at + 1].push(at) }
-    if instruction.target() is some(target) { ways_in[target].push(at) }
+    if instruction.falls_through() { edges.push((at + 1, at)) }
+    if instruction.target() is some(target) { edges.push((target, at)) }
   }
 
-  Search { instructions, ways_in, visitors: List.filled(instructions.size, none) }
+  ways_in = graph.Graph.from_edges(instructions.size, edges) else panic("no path leaves the code")
+  Search { instructions, ways_in, is_found: List.filled(instructions.size, false) }
 }
 
 // Returns the instructions where the name is in use, by walking back from each load to the stores.
-fn Search.in_use(edit self, name: Size, mentions: [Size]) -> List<Size> {
-  for at in mentions { @visitors[at] = name }
-  var found = copy mentions, done: Size = 0
+fn Search.in_use(edit self, mentions: [Size]) -> List<Size> {
+  var found = mentions.filter(at => @instructions[at] is :store(_)), done = found.size
+  found.extend(mentions.filter(at => @instructions[at] is not :store(_)))
+  for at in found { @is_found[at] = true }
   while found.get(done) is some(at) {
     done += 1
-    if @instructions[at] == :store(name) { continue }
-    for from in @ways_in[at] {
-      if @visitors[from] != name {
-        @visitors[from] = name
+    for from in @ways_in.successors(at) {
+      if not @is_found[from] {
+        @is_found[from] = true
         found.push(from)
       }
     }
   }
 
+  for at in found { @is_found[at] = false }
   found
 }
 
