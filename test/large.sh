@@ -1,6 +1,6 @@
 #!/bin/sh
 # Decompiles half a million instructions, as an ordinary archive and in the shapes that would make a
-# careless decompiler slow, deep or long-winded. None takes more than a second or two.
+# careless decompiler slow, deep or long-winded, and compiles them back. None takes more than a second or two.
 set -eu
 
 # Takes a name and the most bytes of output for each of input. The archive is in the file `rolls`.
@@ -12,7 +12,21 @@ try_rolls() {
     echo "$1: the pseudocode is more than $2 times the size of the archive"
     exit 1
   fi
+
+  timeout 30 "$PROGRAM" compile pseudocode --into rolls --output mended
+  cmp rolls mended
+
+  # Values that are all read later need a variable each, so one shape doesn't fit.
+  code=0
+  timeout 30 "$PROGRAM" compile pseudocode --output compiled 2> refusal || code=$?
+  case "$1" in
+    "a deep stack of values"*) [ "$code" = 1 ] && grep -q "routine 1: its names don't fit" refusal ;;
+    *) [ "$code" = 0 ] && [ "$(heard compiled)" = "$(heard pseudocode)" ] ;;
+  esac || { echo "$1: compile went wrong, and exited with $code"; exit 1; }
 }
+
+# Sums up what a file plays, and whether it had to be stopped.
+heard() { "$PROGRAM" play "$1" 2>&1 | cksum; }
 
 # Takes the same, and then an awk program that prints one routine.
 try_shape() {
@@ -26,6 +40,9 @@ grep -qx 'the same to the end: 3000' verdict
 "$PROGRAM" play rolls > from_bytecode
 "$PROGRAM" play pseudocode > from_pseudocode
 cmp from_bytecode from_pseudocode
+
+"$PROGRAM" generate --routines 1 --size 500000 > rolls
+try_rolls "one generated routine" 5
 
 try_shape "doubling" 15 '
   print "lever"; for (i = 0; i < 250000; i++) print "dup add"; print "wait"'
