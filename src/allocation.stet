@@ -4,37 +4,110 @@
 // A name is *in use* at each instruction that mentions it, and wherever some path goes on to read
 // it without setting it first. Two names can share a home if they're never in use together. One
 // that can be read before it's set is in use from the start, so nothing spoils its 0.
+part proofs/allocation
+
 import graph
 import ./bytecode { Instruction, variable_count }
+import ./model { Cells, Run, played }
 import ./variable_set { VariableSet }
+
+// After any number of steps, for any pianist, both have sent the same commands, and one has ended
+// just if the other has.
+pub spec fn play_alike(one: [Instruction], other: [Instruction]) -> Bool {
+  every pianist: u32 {
+    every steps: Int {
+      sound_alike(played(one, pianist, steps), played(other, pianist, steps))
+    }
+  }
+}
+
+spec fn sound_alike(one: Run?, other: Run?) -> Bool {
+  first = one else return other is none
+  other is some(second)
+    and first.machine.world.sent == second.machine.world.sent
+    and first.next == second.next
+}
 
 // Returns the same instructions with each name in its home, or none if a name finds none free.
 // Each name in turn takes the lowest that it can. Since at most 256 are in use at an instruction,
 // none is visited more often than that.
 pub fn allocate(instructions: [Instruction]) -> List<Instruction>? {
+  claim if result is some(allocated) { play_alike(allocated, instructions) }
+
+  // The roll's variables stay, and no name is put in one that's mentioned.
+  claim if result is some(allocated) {
+    allocated.size == instructions.size and every at in 0..instructions.size {
+      every variable in 0..256 {
+        if is_mentioned(variable, instructions) {
+          is_mention(allocated[at], variable) == is_mention(instructions[at], variable)
+        }
+      }
+    }
+  }
+
   mentions = list_mentions(instructions)
   var reserved = VariableSet()
   for variable in 0..variable_count {
+    invariant every done: u8 {
+      if done < variable and is_mentioned(done, instructions) { reserved.has(done) }
+    }
+
     if not mentions[variable].is_empty() { reserved.add(u8(variable)) }
   }
 
   var search = Search(instructions), taken = List.filled(instructions.size, reserved)
-  var homes: List<u8?> = List.filled_by(variable_count, variable => u8(variable))
+  var homes = List<u8?>()
+  spec var plan = Plan { homes: [], uses: [] }
   for name in variable_count..mentions.size {
+    invariant search.is_ready() and search.instructions == instructions
+    invariant homes.size == name - variable_count
+      and plan.homes == homes
+      and is_sound(plan, instructions)
+    invariant taken.size == instructions.size and every at in 0..taken.size {
+      every variable: u8 {
+        if is_mentioned(variable, instructions) { taken[at].has(variable) }
+      }
+    }
+
+    invariant every i in 0..homes.size {
+      if homes[i] is some(home) {
+        every at in plan.uses[i] { at < taken.size and taken[at].has(home) }
+      }
+    }
+
     if mentions[name].any(at => instructions[at] is :store(_)) {
-      homes.push(try take_home(search.in_use(mentions[name]), edit taken))
+      in_use = search.in_use(mentions[name])
+      homes.push(try take_home(in_use, edit taken))
+      spec plan = Plan { homes, uses: plan.uses + [in_use] }
     } else {
       homes.push(none)
+      spec plan = Plan { homes, uses: plan.uses + [[]] }
     }
   }
 
-  instructions.map(instruction => moved(instruction, homes))
+  allocated = instructions.map(instruction => moved(instruction, homes))
+  proof moving_changes_no_command(allocated, instructions, plan)
+  allocated
 }
 
 // For each variable, the instructions that load or store it.
 fn list_mentions(instructions: [Instruction]) -> List<List<Size>> {
+  claim result.size >= variable_count
+  claim every name in 0..result.size {
+    are_mentions(result[name], name, instructions, instructions.size)
+  }
+
   var mentions = List.filled(variable_count, List<Size>())
   for at, instruction in instructions {
+    invariant mentions.size >= variable_count
+    invariant every name in 0..mentions.size {
+      are_mentions(mentions[name], name, instructions, at)
+    }
+
+    invariant every i in 0..at {
+      if instructions[i] is :load(name) | :store(name) { name < mentions.size }
+    }
+
     if instruction is :load(variable) | :store(variable) {
       mentions.grow_to(variable + 1, [])
       mentions[variable].push(at)
@@ -48,9 +121,23 @@ fn list_mentions(instructions: [Instruction]) -> List<List<Size>> {
 // are compact, since a search of tangled flow spends most of its time waiting for memory.
 type Search { instructions: [Instruction], ways_in: graph.Graph, is_found: List<Bool> }
 
+spec fn Search.is_ready(self) -> Bool {
+  has_ways_in(@ways_in, @instructions)
+    and @is_found.size == @instructions.size
+    and every at in 0..@is_found.size { not @is_found[at] }
+}
+
 fn Search.new(instructions: [Instruction]) -> Search {
+  claim result.is_ready() and result.instructions == instructions
+
   var edges = List<(Int, Int)>()
   for at, instruction in instructions {
+    invariant every from: Size {
+      every to: Size {
+        if from < at and leads_to(instructions, from, to) { edges.has((to, from)) }
+      }
+    }
+
     if instruction.falls_through() { edges.push((at + 1, at)) }
     if instruction.target() is some(target) { edges.push((target, at)) }
   }
@@ -61,10 +148,31 @@ fn Search.new(instructions: [Instruction]) -> Search {
 
 // Returns the instructions where the name is in use, by walking back from each load to the stores.
 fn Search.in_use(edit self, mentions: [Size]) -> List<Size> {
+  proved require @is_ready()
+  claim @is_ready() and @instructions == old @instructions
+  claim every name: Size {
+    if are_mentions(mentions, name, @instructions, @instructions.size) {
+      covers(result, name, @instructions)
+    }
+  }
+
   var found = mentions.filter(at => @instructions[at] is :store(_)), done = found.size
   found.extend(mentions.filter(at => @instructions[at] is not :store(_)))
   for at in found { @is_found[at] = true }
   while found.get(done) is some(at) {
+    invariant @is_found.size == @instructions.size and done <= found.size
+    invariant every place in found { place < @is_found.size }
+    invariant every place: Size {
+      if place < @is_found.size { @is_found[place] == found.has(place) }
+    }
+
+    invariant every place in mentions { found.has(place) }
+    invariant every name: Size {
+      if are_mentions(mentions, name, @instructions, @instructions.size) {
+        every i in 0..done { is_traced(found, found[i], name, @instructions) }
+      }
+    }
+
     done += 1
     for from in @ways_in.successors(at) {
       if not @is_found[from] {
@@ -74,24 +182,70 @@ fn Search.in_use(edit self, mentions: [Size]) -> List<Size> {
     }
   }
 
-  for at in found { @is_found[at] = false }
+  for index, at in found {
+    invariant @is_found.size == @instructions.size
+    invariant every place: Size {
+      if place < @is_found.size and @is_found[place] { found[index..].has(place) }
+    }
+
+    @is_found[at] = false
+  }
+
   found
 }
 
 // Takes the lowest variable that's free at all of these instructions.
 fn take_home(in_use: [Size], edit taken: [VariableSet]) -> u8? {
+  claim if result is some(home) {
+    every at in in_use {
+      at < taken.size and not (old taken)[at].has(home) and taken[at].has(home)
+    }
+  }
+
+  claim every at in 0..taken.size {
+    every variable: u8 {
+      if (old taken)[at].has(variable) { taken[at].has(variable) }
+    }
+  }
+
   var blocked = VariableSet()
-  for at in in_use { blocked.add_all(taken[at]) }
+  for index, at in in_use {
+    invariant every done in in_use[..index] {
+      done < taken.size and every variable: u8 {
+        if taken[done].has(variable) { blocked.has(variable) }
+      }
+    }
+
+    blocked.add_all(taken[at])
+  }
+
   home = try blocked.first_missing()
-  for at in in_use { taken[at].add(home) }
+  for index, at in in_use {
+    invariant every done in in_use[..index] { taken[done].has(home) }
+    invariant every place in 0..taken.size {
+      every variable: u8 {
+        if (old taken)[place].has(variable) { taken[place].has(variable) }
+      }
+    }
+
+    taken[at].add(home)
+  }
+
   home
 }
 
-// A name that's never set has no home, since it's always 0.
+// `homes` starts with the name 256. One that's never set has no home, since it's always 0.
 fn moved(instruction: Instruction, homes: [u8?]) -> Instruction {
+  claim is_moved(result, instruction, homes)
+
   match instruction {
-    :load(name) => if homes[name] is some(home) { :load(home) } else { :push(0) }
-    :store(name) => :store(homes[name] else panic("a name that's set has a home"))
+    :load(name) if name >= variable_count => if homes[name - variable_count] is some(home) {
+      :load(home)
+    } else {
+      :push(0)
+    }
+    :store(name) if name >= variable_count =>
+      :store(homes[name - variable_count] else panic("a name that's set has a home"))
     else => instruction
   }
 }
