@@ -39,6 +39,22 @@ spec fn is_routine(bytes: [u8], index: Int, code: [u8]) -> Bool {
   bytes.slice(start + 4, end) == code
 }
 
+// Whether these are the bytes of a whole archive of just these routines.
+pub spec fn holds(bytes: [u8], routines: [List<u8>]) -> Bool {
+  bytes.starts_with("ROLL")
+    and bytes.le32(4) == routines.size
+    and start_after(bytes, routines.size) == bytes.size
+    and every i in 0..routines.size { is_routine(bytes, i, routines[i]) }
+}
+
+// Adding bytes at the end moves no routine that was whole.
+proof fn starts_are_kept(bytes: [u8], longer: [u8], count: Int) {
+  require bytes.is_prefix_of(longer)
+  claim if start_after(bytes, count) is some(start) { start_after(longer, count) == start }
+
+  if count > 0 { starts_are_kept(bytes, longer, count - 1) }
+}
+
 // Returns each routine's code.
 pub fn unpack(bytes: [u8]) -> List<[u8]> fails Damaged {
   // An archive is accepted just when its last routine ends where its bytes do.
@@ -77,11 +93,23 @@ TooLarge is Shown {
 }
 
 pub fn pack(routines: [List<u8>]) -> List<u8> fails TooLarge {
+  claim if succeeds { holds(result, routines) }
+
   var bytes = copy magic.bytes
   bytes.put_le32(u32.of(routines.size) else fail TooLarge {})
-  for code in routines {
+  for index, code in routines {
+    invariant bytes.starts_with("ROLL") and bytes.le32(4) == routines.size
+    invariant start_after(bytes, index) == bytes.size
+    invariant every i in 0..index { is_routine(bytes, i, routines[i]) }
+
+    spec earlier = bytes
     bytes.put_le32(u32.of(code.size) else fail TooLarge {})
     bytes.extend(code)
+    prove every count: Int {
+      if start_after(earlier, count) is some(start) { start_after(bytes, count) == start }
+    } by {
+      starts_are_kept(earlier, bytes, count)
+    }
   }
 
   bytes

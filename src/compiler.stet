@@ -2,10 +2,11 @@
 // their variables.
 import ./allocation
 import ./archive
+import ./bytecode { spells }
 import ./decompiler
 import ./encoder
 import ./recompiler { Recompiled }
-import ./routine
+import ./routine { Routine }
 
 // Each Int is a routine's number.
 pub type Refusal =
@@ -28,14 +29,29 @@ Refusal is Shown {
   }
 }
 
-pub fn compile(text: Str) -> List<u8> {
+// The bytes are a sound routine, which sends the same commands as the one that's written.
+spec fn is_compiled(code: [u8], written: Recompiled) -> Bool {
+  any sound: Routine {
+    spells(code, sound.instructions, sound.offsets)
+      and allocation.play_alike(sound.instructions, written.instructions)
+  }
+}
+
+pub fn compile(text: Str) -> List<u8> { archive.pack(compile_in_order(read_routines(text))) }
+
+fn compile_in_order(all: [Recompiled]) -> List<List<u8>> {
+  claim if succeeds {
+    result.size == all.size
+      and every i in 0..all.size { all[i].number == i + 1 and is_compiled(result[i], all[i]) }
+  }
+
   var routines = List<List<u8>>()
-  for index, written in read_routines(text) {
+  for index, written in all {
     if written.number != index + 1 { fail Refusal.misnumbered(written.number, index + 1) }
     routines.push(code_of(written))
   }
 
-  archive.pack(routines)
+  routines
 }
 
 // Returns the archive `crate`, with each routine of the text in place of the one with its number.
@@ -44,6 +60,24 @@ pub fn compile_into(text: Str, crate: [u8]) -> List<u8> {
 }
 
 fn mend(originals: [[u8]], mends: [Recompiled]) -> List<List<u8>> {
+  // A routine keeps every byte unless the text has an edit of it.
+  claim if succeeds {
+    result.size == originals.size and every i in 0..originals.size {
+      result[i] == originals[i] or any written in mends {
+        written.number == i + 1 and not is_unedited(written, originals[i])
+      }
+    }
+  }
+
+  // No edit is lost, or put in another routine's place.
+  claim if succeeds {
+    every written in mends {
+      1 <= written.number <= originals.size
+        and (is_unedited(written, originals[written.number - 1])
+          or is_compiled(result[written.number - 1], written))
+    }
+  }
+
   var routines = originals.map(code => copy code), numbers = Set<Int>()
   for written in mends {
     original = originals.get(written.number - 1) else fail Refusal.not_in_archive(written.number)
@@ -68,6 +102,8 @@ fn read_routines(text: Str) -> List<Recompiled> {
 
 // Reads the bytes back as a player would, so that a bug here can't put a damaged routine on a roll.
 fn code_of(written: Recompiled) -> List<u8> {
+  claim if succeeds { is_compiled(result, written) }
+
   allocated =
     allocation.allocate(written.instructions) else fail Refusal.does_not_fit(written.number)
   code = encoder.encode(allocated)

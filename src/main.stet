@@ -168,6 +168,18 @@ fn check(input: [u8], playing: Playing, pseudocode_of: fn(Routine, Int) -> Text)
 }
 
 fn compile(file: cli.FileOrDash, compiling: Compiling) -> Problems {
+  // Nothing is written until the whole archive has been made.
+  claim before save_archive(_, _) {
+    compiler.compile returned _ or compiler.compile_into returned _
+  }
+
+  claim before write_archive(_) {
+    compiler.compile returned _ or compiler.compile_into returned _
+  }
+
+  claim never uses files except [files.read, save_archive]
+  claim never uses Stdout except [save_archive, write_archive]
+
   input = read(file)
   bytes = if compiling.into is some(into) {
     crate = read(into)
