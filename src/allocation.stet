@@ -59,7 +59,6 @@ pub fn allocate(instructions: [Instruction]) -> List<Instruction>? {
   var homes = List<u8?>()
   spec var plan = Plan { homes: [], uses: [] }
   for name in variable_count..mentions.size {
-    invariant search.is_ready() and search.instructions == instructions
     invariant homes.size == name - variable_count
       and plan.homes == homes
       and is_sound(plan, instructions)
@@ -99,11 +98,6 @@ fn list_mentions(instructions: [Instruction]) -> List<List<Size>> {
 
   var mentions = List.filled(variable_count, List<Size>())
   for at, instruction in instructions {
-    invariant mentions.size >= variable_count
-    invariant every name in 0..mentions.size {
-      are_mentions(mentions[name], name, instructions, at)
-    }
-
     invariant every i in 0..at {
       if instructions[i] is :load(name) | :store(name) { name < mentions.size }
     }
@@ -220,17 +214,7 @@ fn take_home(in_use: [Size], edit taken: [VariableSet]) -> u8? {
   }
 
   home = try blocked.first_missing()
-  for index, at in in_use {
-    invariant every done in in_use[..index] { taken[done].has(home) }
-    invariant every place in 0..taken.size {
-      every variable: u8 {
-        if (old taken)[place].has(variable) { taken[place].has(variable) }
-      }
-    }
-
-    taken[at].add(home)
-  }
-
+  for at in in_use { taken[at].add(home) }
   home
 }
 

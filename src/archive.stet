@@ -98,7 +98,6 @@ pub fn pack(routines: [List<u8>]) -> List<u8> fails TooLarge {
   var bytes = copy magic.bytes
   bytes.put_le32(u32.of(routines.size) else fail TooLarge {})
   for index, code in routines {
-    invariant bytes.starts_with("ROLL") and bytes.le32(4) == routines.size
     invariant start_after(bytes, index) == bytes.size
     invariant every i in 0..index { is_routine(bytes, i, routines[i]) }
 
