@@ -136,6 +136,8 @@ fn Search.new(instructions: [Instruction]) -> Search {
     if instruction.target() is some(target) { edges.push((target, at)) }
   }
 
+  // The nearest way in comes last, so that a search follows it first, and stays in the cache.
+  edges.sort_by_int(((to, from)) => -(to - from).abs())
   ways_in = graph.Graph.from_edges(instructions.size, edges) else panic("no path leaves the code")
   Search { instructions, ways_in, is_found: List.filled(instructions.size, false) }
 }
@@ -150,30 +152,27 @@ fn Search.in_use(edit self, mentions: [Size]) -> List<Size> {
     }
   }
 
-  var found = mentions.filter(at => @instructions[at] is :store(_)), done = found.size
-  found.extend(mentions.filter(at => @instructions[at] is not :store(_)))
-  for at in found { @is_found[at] = true }
-  while found.get(done) is some(at) {
-    invariant @is_found.size == @instructions.size and done <= found.size
-    invariant every place in found { place < @is_found.size }
+  var found = mentions.filter(at => @instructions[at] is :store(_))
+  var unvisited = mentions.filter(at => @instructions[at] is not :store(_))
+  for at in mentions { @is_found[at] = true }
+  while unvisited.pop() is some(at) {
+    invariant @is_found.size == @instructions.size
     invariant every place: Size {
-      if place < @is_found.size { @is_found[place] == found.has(place) }
+      (place < @is_found.size and @is_found[place]) == (found.has(place) or unvisited.has(place))
     }
 
-    invariant every place in mentions { found.has(place) }
+    invariant every place in mentions { place < @is_found.size and @is_found[place] }
     invariant every name: Size {
       if are_mentions(mentions, name, @instructions, @instructions.size) {
-        every i in 0..done { is_traced(found, found[i], name, @instructions) }
+        every place in found {
+          is_store(@instructions[place], name) or are_ways_in_found(place, @is_found, @instructions)
+        }
       }
     }
 
-    done += 1
-    for from in @ways_in.successors(at) {
-      if not @is_found[from] {
-        @is_found[from] = true
-        found.push(from)
-      }
-    }
+    found.push(at)
+    queue_new(@ways_in.successors(at), edit @is_found, edit unvisited)
+    proof ways_in_are_listed(@ways_in, @instructions, at)
   }
 
   for index, at in found {
@@ -186,6 +185,26 @@ fn Search.in_use(edit self, mentions: [Size]) -> List<Size> {
   }
 
   found
+}
+
+fn queue_new(places: [u32], edit is_found: [Bool], edit unvisited: List<Size>) {
+  claim every place in places { place < is_found.size and is_found[place] }
+  claim every place: Size {
+    if place < is_found.size and (old is_found)[place] { is_found[place] }
+  }
+
+  claim every place: Size {
+    unvisited.has(place)
+      == ((old unvisited).has(place)
+        or (place < is_found.size and is_found[place] and not (old is_found)[place]))
+  }
+
+  for place in places {
+    if not is_found[place] {
+      is_found[place] = true
+      unvisited.push(place)
+    }
+  }
 }
 
 // Takes the lowest variable that's free at all of these instructions.

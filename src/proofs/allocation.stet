@@ -37,6 +37,21 @@ spec fn has_ways_in(ways_in: graph.Graph, instructions: [Instruction]) -> Bool {
   }
 }
 
+proof fn ways_in_are_listed(ways_in: graph.Graph, instructions: [Instruction], at: Size) {
+  require has_ways_in(ways_in, instructions), at < ways_in.node_count
+  claim every from: Size {
+    if leads_to(instructions, from, at) {
+      u32.of(from) is some(node) and ways_in.successors(at).has(node)
+    }
+  }
+}
+
+spec fn are_ways_in_found(at: Size, is_found: [Bool], instructions: [Instruction]) -> Bool {
+  every from: Size {
+    if leads_to(instructions, from, at) { from < is_found.size and is_found[from] }
+  }
+}
+
 // Unless the name is set at `at`, it's in use at each instruction that leads there.
 spec fn is_traced(in_use: [Size], at: Size, name: Int, instructions: [Instruction]) -> Bool {
   at < instructions.size
