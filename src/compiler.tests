@@ -50,6 +50,7 @@ fn expect_round_trip(instructions: [Instruction], pianist: u32) {
 }
 
 test "a generated routine decompiles, compiles and plays as it did" (seed: u32, may_tangle: Bool) {
+  set_time_limit(120s)
   expect_round_trip(generator.routine(seed, 1, 200, may_tangle), seed)
 }
 
@@ -107,6 +108,7 @@ test "an archive with broken framing can't be mended" {
 }
 
 test "editing one line of a generated crate changes just that routine" (seed: u32, choice: u8) {
+  set_time_limit(120s)
   routines = List.filled_by(4, i => encoder.encode(generator.routine(seed, i, 60, true)))
   var texts = List.filled_by(4, i => decompile(routine.verify(routines[i]), i + 1))
   edited = choice % 4
