@@ -1,7 +1,7 @@
 # Notes
 
 ## Open questions
-- Should `play --routine N` overlook a mistake in another routine of the pseudocode? The ticket says both that only that routine is reported, and that a text with a slip is refused. Here the text is refused whole, as an archive with broken framing is.
+- Should `compile` take `--names` too? It doesn't know that `level` was `v3`, so in an edited routine `level` gets any free variable, and `v3` may get another value. The routine plays as it's written, but decompiling it with the same LIST can then show her names on other values.
 
 ## Rules that must always hold
 1. The pseudocode sends the piano the same commands as the roll does, in the same order.
@@ -11,10 +11,12 @@
 5. A reused value gets a name, so the pseudocode grows only in step with the roll.
 6. An archive of half a million instructions takes seconds. So does compiling its pseudocode, as many routines or as one.
 7. A compiled routine is never refused as damaged, and sends the piano the same commands as its pseudocode, in the same order, for every pianist.
-8. With `--into`, a routine that wasn't edited keeps every byte.
+8. With `--into`, a routine that wasn't edited keeps every byte, even if it was decompiled with `--names`.
 9. A compile that fails leaves every file as it was, and prints nothing on standard output. OUT is replaced whole or not at all.
 10. `v0` to `v255` stay those variables of the roll, and no other name is put in one that the routine mentions.
 11. Whatever `generate` makes, at any size, decompiles and then compiles without `--into`.
+12. Each name in `--names` stands for just the variable that she gave it to, in every routine.
+13. Without `--names`, `decompile` prints what it did before it had that option.
 
 ## Other rules
 - A damaged routine is refused, the others in its archive are still handled, and the exit code is 1.
@@ -36,5 +38,9 @@
 - Names go by their spelling, so `v01` isn't `v1`. Like `v256`, it's one of the names that share variables, and it needn't be set.
 - A name counts as set if any statement of its routine assigns it, even one that no path reaches. Labels are apart from names, and may be any word.
 - If pseudocode has several routines with the number that `--routine` gives, `play` plays them all.
+- `play --routine N` refuses a text that has a mistake in any of its routines.
+- `--names` takes pairs such as `v3=level`, with commas between them and no spaces. The variable is spelled as `decompile` prints it, so not `v03`. The name is one that pseudocode allows, but not `v`, `s` or `t` and then digits. No variable or name comes twice. Any other LIST, even an empty one, is a wrong command line, and the message gives the first pair at fault. If the option is repeated, the last LIST is used.
+- If a routine reads a named variable and never sets it, its pseudocode starts with a line such as `level = 0`, since `play` and `compile` would otherwise refuse the name as a slip. Those lines are in the order of the variables' numbers.
+- For `--into`, a routine isn't edited if it reads as `decompile` prints it with any LIST. So just giving its variables names by hand isn't an edit either.
 - `compile --output -` writes to standard output.
 - Every fourth routine from `generate` may have tangled flow.
