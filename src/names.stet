@@ -42,7 +42,7 @@ fn Names.variable(edit self, name: Str) -> Size {
 }
 
 // Names go by their spelling, so `v01` isn't one of the roll's.
-fn roll_variable(name: Str) -> Size? {
+pub fn roll_variable(name: Str) -> Size? {
   digits = try name.strip_prefix("v")
   number = try digits.parse_digits(10)
   if number < variable_count and (digits == "0" or digits[0] != '0') { Size(number) } else { none }

@@ -11,7 +11,7 @@ import ./piano { Action, Sensor }
 pub data Recompiled { number: Int, text: Str, instructions: List<Instruction> }
 
 const comments = scan.Comments { line: "#" }
-const word_bytes = ascii_set_where(c => c is 'a'..='z' | '0'..='9' | '_')
+pub const word_bytes = ascii_set_where(c => c is 'a'..='z' | '0'..='9' | '_')
 
 const keywords: List<Text> = [
   "routine", "if", "else", "while", "do", "loop", "break", "continue", "return", "goto", "and",
@@ -259,8 +259,9 @@ fn Compiler.call(edit self, function: Instruction) {
   @code.add(function)
 }
 
-fn is_name(word: Str) -> Bool {
+pub fn is_name(word: Str) -> Bool {
   word.get(0) is some('a'..='z')
+    and word.skip(0, word_bytes) == word.size
     and not keywords.has(word)
     and Action.from_name(word) is none
     and function_named(word) is none

@@ -1,0 +1,54 @@
+// The restorer's own names for the roll's variables, which `decompile --names` shows.
+import ./names { is_numbered, roll_variable }
+import ./recompiler { is_name }
+
+pub table Fault     | message: Str {
+  not_a_pair        | "isn't a variable, then =, then a name"
+  not_a_variable    | "doesn't start with one of v0 to v255"
+  not_a_name        | "has a name that pseudocode doesn't allow"
+  numbered_name     | "has a name that's v, s or t and then digits"
+  repeated_variable | "has a variable that's already listed"
+  repeated_name     | "has a name that's already listed"
+}
+
+pub data BadPair { pair: Text, fault: Fault }
+
+pub type Glossary { names: Map<Size, Text> = Map() }
+  // No two variables have the same name.
+  claim every one, name in @names {
+    every other, other_name in @names { one == other or name != other_name }
+  }
+
+  // Nor can a name be taken for a word of the pseudocode, or for a name that the decompiler makes.
+  claim every _, name in @names { is_name(name) and not is_numbered(name) }
+
+pub fn Glossary.new() -> Glossary { Glossary {} }
+
+// Reads a list such as `v3=level,v8=bar`.
+pub fn parse(list: Str) -> Glossary {
+  var glossary = Glossary()
+  for pair in list.split(',') {
+    (spelled, some(name)) = pair.cut('=') else fail BadPair { pair, fault: :not_a_pair }
+    variable = roll_variable(spelled) else fail BadPair { pair, fault: :not_a_variable }
+    glossary.add(variable, name) catch fault { fail BadPair { pair, fault } }
+  }
+
+  glossary
+}
+
+fn Glossary.add(edit self, variable: Size, name: Str) {
+  // The name goes to that variable, and no other variable's name changes.
+  claim if succeeds {
+    @names.get(variable) == name and not (old @names).has(variable)
+  }
+
+  claim every other: Size {
+    other == variable or @names.get(other) == (old @names).get(other)
+  }
+
+  if not is_name(name) { fail Fault.not_a_name }
+  if is_numbered(name) { fail Fault.numbered_name }
+  if @names.has(variable) { fail Fault.repeated_variable }
+  if @names.any((_, listed) => listed == name) { fail Fault.repeated_name }
+  @names[variable] = name
+}
