@@ -1,6 +1,7 @@
 // The restorer's own names for the roll's variables, which `decompile --names` shows.
+import scan
 import ./names { is_numbered, roll_variable }
-import ./recompiler { is_name }
+import ./recompiler { is_name, word_bytes }
 
 pub table Fault     | message: Str {
   not_a_pair        | "isn't a variable, then =, then a name"
@@ -12,6 +13,10 @@ pub table Fault     | message: Str {
 }
 
 pub data BadPair { pair: Text, fault: Fault }
+
+BadPair is Shown {
+  fn text(self) -> Text { "in --names, \"{@pair}\" {@fault.message}" }
+}
 
 pub type Glossary { names: Map<Size, Text> = Map() }
   // No two variables have the same name.
@@ -51,4 +56,23 @@ fn Glossary.add(edit self, variable: Size, name: Str) {
   if @names.has(variable) { fail Fault.repeated_variable }
   if @names.any((_, listed) => listed == name) { fail Fault.repeated_name }
   @names[variable] = name
+}
+
+// Takes a routine as the decompiler prints it, and puts her names in.
+pub fn Glossary.apply(self, take plain: Text) -> Text {
+  claim if @names.is_empty() { result == old plain }
+
+  if @names.is_empty() { return plain }
+  var input = scan.new(plain), out = ""
+  while not input.is_at_end() {
+    out.add(input.eat_until_one_of(word_bytes))
+    word = input.eat_while(word_bytes)
+    if roll_variable(word) is some(variable) and @names.get(variable) is some(name) {
+      out.add(name)
+    } else {
+      out.add(word)
+    }
+  }
+
+  out
 }

@@ -39,3 +39,9 @@ test "a name isn't listed twice" { expect_refused("v127=depth", :repeated_name) 
 test "a list has at least one pair" {
   expect parse("") fails BadPair { pair: "", fault: :not_a_pair }
 }
+
+test "only the listed variables are renamed, wherever they are" {
+  plain = `routine 3 { v3 = -v3 at_3: v30 = min(v3, v30 + s3) if t3 < v3 { goto at_3 } }`
+  expect parse("v3=at_3,v33=spare").apply(plain)
+    == `routine 3 { at_3 = -at_3 at_3: v30 = min(at_3, v30 + s3) if t3 < at_3 { goto at_3 } }`
+}

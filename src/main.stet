@@ -11,6 +11,7 @@ import ./compiler
 import ./decompiler
 import ./encoder
 import ./generator
+import ./glossary { Glossary }
 import ./machine
 import ./recompiler
 import ./routine { Routine }
@@ -21,7 +22,7 @@ data Options { command: Command }
 
 type Command =
   // print an archive as pseudocode
-  | decompile(file: cli.FileOrDash, Choice)
+  | decompile(file: cli.FileOrDash, Choice, Naming)
   // list the commands that an archive or pseudocode sends
   | play(file: cli.FileOrDash, Playing, Choice)
   // play an archive and its pseudocode, and compare them
@@ -35,6 +36,10 @@ type Command =
 
 data Choice {
   routine: Int? = none,  // handle only the routine with this number
+}
+
+data Naming {
+  names: cli.AnyText? = none,  // show variables by these names, as in v3=level,v8=bar
 }
 
 data Playing {
@@ -55,6 +60,7 @@ data Generating {
 
 Options is cli.Cli { command as "COMMAND" }
 Choice is cli.Cli { routine as "--routine N" }
+Naming is cli.Cli { names as "--names LIST" }
 Playing is cli.Cli { pianist as "--pianist N", steps as "--steps N" }
 Compiling is cli.Cli { into as "--into ARCHIVE", output as "--output OUT" }
 
@@ -106,12 +112,13 @@ fn for_each_routine(
   problems
 }
 
-fn decompile(input: [u8], choice: Choice) -> Problems {
+fn decompile(file: cli.FileOrDash, choice: Choice, naming: Naming) -> Problems {
+  her_names = if naming.names is some(list) { glossary.parse(list.text()) } else { Glossary() }
   var is_first = true
-  for_each_routine(input, choice, (_, number, verified) => {
+  for_each_routine(read(file), choice, (_, number, verified) => {
     if not is_first { Console.print("") }
     is_first = false
-    Console.print(decompiler.decompile(verified, number))
+    Console.print(her_names.apply(decompiler.decompile(verified, number)))
   })
 }
 
@@ -249,7 +256,7 @@ fn Command.reads_stdin_twice(self) -> Bool {
 
 fn run(command: Command) -> Problems {
   match command {
-    :decompile(file, choice) => decompile(read(file), choice)
+    :decompile(file, choice, naming) => decompile(file, choice, naming)
     :play(file, playing, choice) => play(read(file), playing, choice)
     :check(file, playing) => check(read(file), playing, decompiler.decompile)
     :compile(file, compiling) => compile(file, compiling)
@@ -270,6 +277,7 @@ fn main() -> u8 {
   problems = run(options.command) catch e {
     return match e {
       io.Error(problem) => io.report(2, "pianola: {problem}")
+      glossary.BadPair(bad) => cli.report(cli.invalid("pianola", system.unquoted_line("{bad}")))
       else => io.report(1, "pianola: {system.unquoted_line("{e}")}")
     }
   }
