@@ -58,21 +58,27 @@ fn Glossary.add(edit self, variable: Size, name: Str) {
   @names[variable] = name
 }
 
-// Takes a routine as the decompiler prints it, and puts her names in.
+// Takes a routine as the decompiler prints it, and puts her names in. Unlike `v3`, one of those is
+// refused as a slip if it's never set, so then it's set to 0 at the start.
 pub fn Glossary.apply(self, take plain: Text) -> Text {
   claim if @names.is_empty() { result == old plain }
 
   if @names.is_empty() { return plain }
-  var input = scan.new(plain), out = ""
+  var input = scan.new(plain), body = "", shown = Set<Size>(), assigned = Set<Size>()
+  heading = input.eat_until('\n')
   while not input.is_at_end() {
-    out.add(input.eat_until_one_of(word_bytes))
+    body.add(input.eat_until_one_of(word_bytes))
     word = input.eat_while(word_bytes)
     if roll_variable(word) is some(variable) and @names.get(variable) is some(name) {
-      out.add(name)
+      body.add(name)
+      shown.add(variable)
+      if input.rest.starts_with(" = ") { assigned.add(variable) }
     } else {
-      out.add(word)
+      body.add(word)
     }
   }
 
-  out
+  unset = shown.difference(assigned).keys().sorted()
+  zeroes = unset.map(variable => "\n  {@names[variable]} = 0").join("")
+  "{heading}{zeroes}{body}"
 }

@@ -1,3 +1,14 @@
+import random
+import ./comparison { compare }
+import ./compiler { compile }
+import ./archive
+import ./decompiler { decompile }
+import ./encoder { encode }
+import ./generator
+import ./recompiler { recompile }
+import ./routine { verify }
+import ./samples { routine_of }
+
 test "pairs come in any order, and a name may look like something else" {
   expect parse("v255=held_2,v0=v,v30=t1x,v3=at_10,v8=tempos").names
     == Map.of_pairs([(0, "v"), (3, "at_10"), (8, "tempos"), (30, "t1x"), (255, "held_2")])
@@ -41,7 +52,43 @@ test "a list has at least one pair" {
 }
 
 test "only the listed variables are renamed, wherever they are" {
-  plain = `routine 3 { v3 = -v3 at_3: v30 = min(v3, v30 + s3) if t3 < v3 { goto at_3 } }`
+  plain = "routine 3 \{\n  v3 = -v3\nat_3:\n  v30 = min(v3, s3 + t3)\n  goto at_3\n}"
   expect parse("v3=at_3,v33=spare").apply(plain)
-    == `routine 3 { at_3 = -at_3 at_3: v30 = min(at_3, v30 + s3) if t3 < at_3 { goto at_3 } }`
+    == "routine 3 \{\n  at_3 = -at_3\nat_3:\n  v30 = min(at_3, s3 + t3)\n  goto at_3\n}"
+}
+
+test "a named variable that's never set starts at 0, in so many words" {
+  // The store to v8 can't be reached, v5 is dropped, v4 isn't named, and v2 is set after it's read.
+  source = "a: load v8 load v3 eq jump_if_zero z load v4 load v2 add store v2 load v5 drop jump a "
+    + "z: load v8 soft end push 1 store v8 end"
+  plain = decompile(routine_of(source), 1)
+  expect parse("v8=bar,v5=spare,v3=level,v2=total").apply(plain) == """
+    routine 1 \{
+      level = 0
+      bar = 0
+      while bar == level \{
+        total = v4 + total
+      }
+      soft(bar)
+    }
+    """
+}
+
+// Gives awkward names to a random choice of the variables that the generator uses.
+fn random_list(seed: u32) -> Text {
+  var rng = random.new(seed)
+  var words = ["v", "s", "t", "at_0", "at_", "v1x", "v1_0", "or_", "else2", "waits", "e", "not"]
+  var variables = List.filled_by(words.size, i => i)
+  rng.shuffle(edit words)
+  rng.shuffle(edit variables)
+  List.filled_by(rng.between(1, words.size), i => "v{variables[i]}={words[i]}").join(",")
+}
+
+test "with her names, a routine plays and compiles as the roll does" (seed: u32, size: u8) {
+  set_time_limit(120s)
+  original = generator.routine(seed, 1, size, true)
+  text = parse(random_list(seed)).apply(decompile(verify(encode(original)), 1))
+  expect compare(original, recompile(text)[0].instructions, seed, 1_000_000) == :same
+  compiled = verify(archive.unpack(compile(text))[0])
+  expect compare(original, compiled.instructions, seed, 1_000_000) == :same
 }
