@@ -5,6 +5,7 @@ import ./archive
 import ./bytecode { spells }
 import ./decompiler
 import ./encoder
+import ./glossary
 import ./recompiler { Recompiled }
 import ./routine { Routine }
 
@@ -88,10 +89,14 @@ fn mend(originals: [[u8]], mends: [Recompiled]) -> List<List<u8>> {
   routines
 }
 
-// A damaged routine has no pseudocode, so anything in its place is an edit.
+// Whether it reads as `decompile` prints the original, with no names of hers or with some list of
+// them. A damaged routine has no pseudocode, so anything in its place is an edit.
 fn is_unedited(written: Recompiled, original: [u8]) -> Bool {
   verified = routine.verify(original) catch _ { return false }
-  recompiler.reads_alike(written.text, decompiler.decompile(verified, written.number))
+  plain = decompiler.decompile(verified, written.number)
+  if recompiler.reads_alike(written.text, plain) { return true }
+  her_names = glossary.guess(plain, written.text) else return false
+  recompiler.reads_alike(written.text, her_names.apply(plain))
 }
 
 fn read_routines(text: Str) -> List<Recompiled> {

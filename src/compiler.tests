@@ -119,3 +119,36 @@ test "editing one line of a generated crate changes just that routine" (seed: u3
     expect (code == routines[index]) == (index != edited)
   }
 }
+
+// It reads v8 and never sets it, and has bytes that its pseudocode doesn't show.
+const named = "routine push 7 dup drop store v3 load v3 load v8 fade load v3 soft end"
+
+test "a routine that was decompiled with her names keeps its bytes" {
+  crate = archive_of(named)
+  body = each(
+    "bar = 0 level = 7 fade(level, bar) soft(level)",
+    "level=7 # v3 is the level\n fade( level,v8 )soft(level)",
+    "bar = 0 v3 = 7 fade(v3, bar) soft(v3)",
+  )
+
+  expect compile_into("routine 1 \{ {body} }", crate) == crate
+}
+
+test "with her names, anything that no list would print is an edit" {
+  body = each(
+    "bar = 1 level = 7 fade(level, bar) soft(level)",
+    "bar = 0 level = 7 fade(bar, level) soft(level)",
+    "bar = 0 level = 7 fade(level, bar) soft(bar)",
+    "bar = 0 level = 7 fade(level, bar) soft(v3)",
+    "bar = 0 level = 7 fade(level, bar) soft(-level)",
+    "soft(1) bar = 0 level = 7 fade(level, bar) soft(level)",
+    "level = 7 fade(level, level) soft(level)",
+    "level = 0 level = 7 fade(level, level) soft(level)",
+    "v8 = 7 fade(v8, v8) soft(v8)",
+    "t1 = 7 fade(t1, v8) soft(t1)",
+    "",
+  )
+
+  text = "routine 1 \{ {body} }"
+  expect compile_into(text, archive_of(named)) == compile(text)
+}

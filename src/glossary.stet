@@ -1,7 +1,7 @@
 // The restorer's own names for the roll's variables, which `decompile --names` shows.
 import scan
 import ./names { is_numbered, roll_variable }
-import ./recompiler { is_name, word_bytes }
+import ./recompiler { is_name, word_bytes, words_of }
 
 pub table Fault     | message: Str {
   not_a_pair        | "isn't a variable, then =, then a name"
@@ -81,4 +81,20 @@ pub fn Glossary.apply(self, take plain: Text) -> Text {
   unset = shown.difference(assigned).keys().sorted()
   zeroes = unset.map(variable => "\n  {@names[variable]} = 0").join("")
   "{heading}{zeroes}{body}"
+}
+
+// If `written` is `plain` with her names put in, returns those names. Otherwise it returns none, or
+// a glossary that doesn't give `written`. The words are paired from the end, since `apply` may add
+// some at the start.
+pub fn guess(plain: Str, written: Str) -> Glossary? {
+  var glossary = Glossary(), hers = words_of(written)
+  for word in reverse words_of(plain) {
+    name = try hers.pop()
+    variable = roll_variable(word) else continue
+    if name != word and not glossary.names.has(variable) {
+      glossary.add(variable, name) catch _ { return none }
+    }
+  }
+
+  glossary
 }

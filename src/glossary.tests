@@ -1,6 +1,6 @@
 import random
 import ./comparison { compare }
-import ./compiler { compile }
+import ./compiler { compile, compile_into }
 import ./archive
 import ./decompiler { decompile }
 import ./encoder { encode }
@@ -91,4 +91,14 @@ test "with her names, a routine plays and compiles as the roll does" (seed: u32,
   expect compare(original, recompile(text)[0].instructions, seed, 1_000_000) == :same
   compiled = verify(archive.unpack(compile(text))[0])
   expect compare(original, compiled.instructions, seed, 1_000_000) == :same
+}
+
+test "with her names, a routine keeps its bytes until it's edited" (seed: u32, size: u8) {
+  set_time_limit(120s)
+  code = encode(generator.routine(seed, 1, size, true))
+  crate = archive.pack([code])
+  text = parse(random_list(seed)).apply(decompile(verify(code), 1))
+  expect compile_into(text, crate) == crate
+  edited = text.replace("routine 1 \{", "routine 1 \{ soft(1)")
+  expect compile_into(edited, crate) == compile(edited)
 }

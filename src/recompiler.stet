@@ -80,6 +80,15 @@ pub fn reads_alike(one: Str, other: Str) -> Bool {
   }
 }
 
+// Lists a text's words and numbers, apart from those in comments.
+pub fn words_of(text: Str) -> List<Str> {
+  var input = scan.new(text, comments), words = List<Str>()
+  loop {
+    word = input.eat_word(word_bytes)
+    if not word.is_empty() { words.push(word) } else if input.next() is none { return words }
+  }
+}
+
 fn Compiler.routine(edit self) -> List<Instruction> {
   @block(none)
   if @names.first_slip() is some((name, at)) {
