@@ -29,8 +29,20 @@ pub type Glossary { names: Map<Size, Text> = Map() }
 
 pub fn Glossary.new() -> Glossary { Glossary {} }
 
+spec fn Glossary.has_pair(self, pair: Str) -> Bool {
+  pair.cut('=') is (spelled, some(name))
+    and roll_variable(spelled) is some(variable)
+    and @names.get(variable) == name
+}
+
 // Reads a list such as `v3=level,v8=bar`.
 pub fn parse(list: Str) -> Glossary {
+  // Each pair's name goes to that pair's variable, and no other variable gets one.
+  claim if succeeds {
+    result.names.size == list.split(',').list().size
+      and every pair in list.split(',').list() { result.has_pair(pair) }
+  }
+
   var glossary = Glossary()
   for pair in list.split(',') {
     (spelled, some(name)) = pair.cut('=') else fail BadPair { pair, fault: :not_a_pair }
