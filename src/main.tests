@@ -1,7 +1,7 @@
 // These tests run the real main on a simulated machine.
 import server/scenarios {
-  CommandResult, check_all_or_nothing, main_host, read_file_bytes, run_command, start_command,
-  write_file,
+  CommandResult, check_all_or_nothing, check_concurrent, main_host, read_file_bytes, run_command,
+  start_command, write_file,
 }
 import ./piano { Piano }
 
@@ -325,6 +325,41 @@ test "an ARCHIVE that can't be read is exit 2, whatever the text is" with scenar
 test "a crate is mended whole or not at all, whatever fails" with scenarios {
   with_rolls("routine end routine beat soft end", () => {
     check_all_or_nothing("compile - --into rolls --output rolls", input: `routine 1 { swell(9) }`)
+  })
+}
+
+test "any two compiles to one file end as if they had taken turns" with scenarios {
+  with_rolls("routine end routine end", () => {
+    write_file("one", `routine 1 { swell(1) }`)
+    write_file("two", `routine 2 { swell(2) }`)
+    write_file("both", `routine 1 { soft(1) } routine 2 { soft(2) }`)
+    write_file("spare", assemble("routine beat wait end routine beat wait end"))
+    out = each("rolls", "new")
+    first = each("one --into {out}", "one --into spare", "both")
+    second = each("two --into ./{out}", "two --into spare", "both")
+    check_concurrent("compile {first} --output {out}", "compile {second} --output {out}", busy: [
+      "has changed",
+    ])
+  })
+}
+
+test "a run that's waiting for its input neither blocks a mend nor undoes it" with scenarios {
+  with_rolls("routine end routine end", () => {
+    text = `routine 1 { swell(1) }`
+    write_file("one", text)
+    (sources, input) = each(
+      ("- --into rolls", copy text.bytes),
+      ("one --into -", assemble("routine end routine end")),
+    )
+    waiting = start_command("compile {sources} --output rolls")
+    expect waiting.wait_for_exit(1s) is none
+    expect run_command("compile - --into rolls --output rolls", input: `routine 2 { swell(2) }`)
+      == CommandResult {}
+
+    waiting.type_bytes(input)
+    waiting.close_input()
+    expect waiting.wait_for_exit(1m) == 2 and waiting.stderr().contains("has changed")
+    expect read_file_bytes("rolls") == assemble("routine end routine push 2 swell end")
   })
 }
 
