@@ -17,6 +17,7 @@
 11. Whatever `generate` makes, at any size, decompiles and then compiles without `--into`.
 12. Each name in `--names` stands for just the variable that she gave it to, in every routine.
 13. Without `--names`, `decompile` prints what it did before it had that option.
+14. No mend is lost because two runs overlapped. The runs that succeed leave OUT as if they had run one after another, and a killed run blocks no later one.
 
 ## Other rules
 - A damaged routine is refused, the others in its archive are still handled, and the exit code is 1.
@@ -42,5 +43,6 @@
 - `--names` takes pairs such as `v3=level`, with commas between them and no spaces. The variable is spelled as `decompile` prints it, so not `v03`. The name is one that pseudocode allows, but not `v`, `s` or `t` and then digits. No variable or name comes twice. Any other LIST, even an empty one, is a wrong command line, and the message gives the first pair at fault. If the option is repeated, the last LIST is used.
 - If a routine reads a named variable and never sets it, its pseudocode starts with a line such as `level = 0`, since `play` and `compile` would otherwise refuse the name as a slip. Those lines are in the order of the variables' numbers.
 - For `--into`, a routine isn't edited if it reads as `decompile` prints it with any LIST. So just giving its variables names by hand isn't an edit either.
+- An OUT that's a file has to be readable, or `compile` exits with 2, since it can't tell what it would replace.
 - `compile --output -` writes to standard output.
 - Every fourth routine from `generate` may have tangled flow.

@@ -1,6 +1,7 @@
 // The command line. This is the only module that reads or writes anything.
 import cli
 import error
+import file_changes { Snapshot }
 import io
 import system
 import ./archive
@@ -176,7 +177,7 @@ fn check(input: [u8], playing: Playing, pseudocode_of: fn(Routine, Int) -> Text)
 
 fn compile(file: cli.FileOrDash, compiling: Compiling) -> Problems {
   // Nothing is written until the whole archive has been made.
-  claim before save_archive(_, _) {
+  claim before save_archive(_, _, _) {
     compiler.compile returned _ or compiler.compile_into returned _
   }
 
@@ -187,6 +188,9 @@ fn compile(file: cli.FileOrDash, compiling: Compiling) -> Problems {
   claim never uses files except [files.read, save_archive]
   claim never uses Stdout except [save_archive, write_archive]
 
+  // OUT is read first, so that another run's mend is noticed however long the input takes to come.
+  out = compiling.output?.path()
+  seen = if out is some(path) { snapshot_of(path) } else { none }
   input = read(file)
   bytes = if compiling.into is some(into) {
     crate = read(into)
@@ -195,37 +199,39 @@ fn compile(file: cli.FileOrDash, compiling: Compiling) -> Problems {
     compiler.compile(as_text(input))
   }
 
-  path = compiling.output?.path() else return write_archive(bytes)
-  save_archive(path, bytes)
+  path = out else return write_archive(bytes)
+  save_archive(path, seen, bytes)
   Problems {}
 }
 
-// A save's last step is a sync, which can fail after the file has been replaced. A compile that
-// fails has to leave every file as it was, so that's undone.
-fn save_archive(path: Path, bytes: [u8]) {
-  before = contents_of(path)
-  io.save_or_print(path, add => add(bytes)) catch problem {
-    if contents_of(path) is :bytes(now) and now == bytes {
-      match before {
-        :missing => io.remove(path)
-        :bytes(earlier) => if earlier != now { io.save(path, earlier) }
-        :unreadable => {}
-      }
+// Returns none for an output that has no contents to replace, such as a pipe.
+fn snapshot_of(path: Path) -> Snapshot? {
+  if io.stat(path) is some(stat) and stat.kind != :file { return none }
+  file_changes.snapshot(path)
+}
+
+// Fails with `changed` if the file no longer holds what was seen.
+fn save_archive(path: Path, seen: Snapshot?, bytes: [u8]) {
+  before = seen else return io.save_or_print(path, add => add(bytes))
+  before.replace_if_unchanged(path, bytes, mode: 0o666) catch problem {
+    // A file that's named by its descriptor, as by /dev/stdout or a link to it, can't be replaced.
+    if problem.reason is :invalid or (problem.reason is :denied and before.bytes is some([])) {
+      return io.save_or_print(path, add => add(bytes))
     }
 
+    if problem.reason is not :changed { undo_save(path, before, bytes) }
     fail problem
   }
 }
 
-// An output needn't be readable, as a pipe isn't.
-type Contents = missing | bytes(List<u8>) | unreadable
-
-fn contents_of(path: Path) -> Contents {
-  {
-    stat = io.stat(path) else return :missing
-    if stat.kind == :file { :bytes(io.read(path)) } else { :unreadable }
-  } catch _ {
-    :unreadable
+// A save's last step is a sync, which can fail after the file has been replaced. A compile that
+// fails has to leave every file as it was, so that's undone, unless another run has saved since.
+fn undo_save(path: Path, before: Snapshot, bytes: [u8]) {
+  now = file_changes.snapshot(path)
+  if now.bytes != bytes or now.bytes == before.bytes { return }
+  match before.bytes {
+    some(earlier) => now.replace_if_unchanged(path, earlier)
+    none => now.remove_if_unchanged(path)
   }
 }
 

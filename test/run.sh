@@ -26,6 +26,18 @@ expect_text out 'swell(90)'
 expect_exit 0 "$PROGRAM" decompile generated
 expect_text out 'routine 7 {'
 
+# OUT may be a stream, by any of its names. A new file gets the usual permissions.
+"$PROGRAM" decompile rolls > text
+ln -s /dev/stdout link
+for stream in /dev/stdout link; do
+  expect_exit 0 "$PROGRAM" compile text --output "$stream"
+  cmp out rolls
+  "$PROGRAM" compile text --output "$stream" | cmp - rolls
+done
+
+(umask 022; "$PROGRAM" compile text --output new)
+ls -l new | grep -q '^-rw-r--r--'
+
 expect_exit 2 "$PROGRAM" play missing
 expect_text err 'no such file or folder'
 
