@@ -208,14 +208,37 @@ test "compile writes an archive that plays as its pseudocode does" with scenario
   })
 }
 
-test "compile prints its archive, or replaces the very file that it read" with scenarios {
+test "compile prints its archive" with scenarios {
   with_rolls("", () => {
     expected = assemble("routine push 9 swell end")
     write_file("text", `routine 1 { swell(9) }`)
     printed = run_command(each("compile text", "compile text --output -"))
     expect printed == CommandResult { stdout: as_text(expected) }
-    expect run_command("compile text --output text") == CommandResult {}
-    expect read_file_bytes("text") == expected
+  })
+}
+
+test "a forgotten --into doesn't wipe the crate, whichever routine is mended" with scenarios {
+  with_rolls("routine end routine end", () => {
+    write_file("mend", "routine {each(1, 2)} \{ swell(90) }")
+    expect run_command("compile mend --output rolls") == CommandResult {
+      exit_code: 1,
+      stderr: "pianola: the output has 2 routines, and the text only 1: to mend it, use --into\n",
+    }
+
+    expect read_file_bytes("rolls") == assemble("routine end routine end")
+  })
+}
+
+test "compile doesn't replace her text" with scenarios {
+  with_rolls("routine end", () => {
+    text = `routine 1 { swell(90) }`
+    write_file("mend", text)
+    expect run_command("compile mend {each("", "--into rolls")} --output ./mend") == CommandResult {
+      exit_code: 1,
+      stderr: "pianola: the output holds the text that's being compiled, which would be lost\n",
+    }
+
+    expect read_file_bytes("mend") == text.bytes
   })
 }
 
