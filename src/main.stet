@@ -185,6 +185,22 @@ fn compile(file: cli.FileOrDash, compiling: Compiling) -> Problems {
     compiler.compile returned _ or compiler.compile_into returned _
   }
 
+  // What's replaced is never her text.
+  claim before save_archive(_, seen, _) {
+    if seen is some(replaced) and replaced.bytes is some(held) {
+      any read(_) returned text { text != held and as_text(text) called }
+    }
+  }
+
+  // Nor, unless it's a mend, is it a crate with more routines than are saved.
+  claim before save_archive(_, seen, saved) {
+    if compiling.into is none and seen is some(replaced) and replaced.bytes is some(held) {
+      if held.starts_with("ROLL") and held.le32(4) is some(count) {
+        saved.le32(4) is some(kept) and kept >= count
+      }
+    }
+  }
+
   claim never uses files except [files.read, save_archive]
   claim never uses Stdout except [save_archive, write_archive]
 

@@ -242,6 +242,35 @@ test "compile doesn't replace her text" with scenarios {
   })
 }
 
+test "OUT is replaced unless that loses routines or the text, wherever they come from"
+    with scenarios {
+  with_rolls("routine end routine end", () => {
+    text = `routine 1 { } routine 2 { soft(2) }`
+
+    // What OUT holds, and whether it's replaced without --into and with it.
+    (held, by_new, by_mend): (List<u8>, Bool, Bool) = each(
+      (assemble("routine end"), true, true),
+      (assemble("routine end routine end"), true, true),
+      (assemble("routine end routine end routine end"), false, true),
+      (concat(["ROLL", [0, 1, 0, 0]]), false, true),
+      (concat(["ROLL", [255, 255, 255, 255, 7]]), false, true),
+      (concat(["ROLL", [3, 0, 0]]), true, true),
+      (concat(["roll", [3, 0, 0, 0]]), true, true),
+      ([], true, true),
+      (concat([text]), false, false),
+      (concat([text, "\n"]), true, true),
+    )
+
+    write_file("text", text)
+    write_file("out", held)
+    (into, is_replaced) = each(("", by_new), ("--into rolls", by_mend))
+    ran = run_command("compile {each("text", "-")} {into} --output out", input: text)
+    expected = if is_replaced { assemble("routine end routine push 2 soft end") } else { held }
+    expect read_file_bytes("out") == expected
+    expect ran.stdout == "" and ran.exit_code == Int(not is_replaced)
+  })
+}
+
 test "a refused compile says why, and writes nothing" with scenarios {
   with_rolls("routine end", () => {
     (text, reason) = each(
