@@ -18,6 +18,7 @@
 12. Each name in `--names` stands for just the variable that she gave it to, in every routine.
 13. Without `--names`, `decompile` prints what it did before it had that option.
 14. No mend is lost because two runs overlapped. The runs that succeed leave OUT as if they had run one after another, and a killed run blocks no later one.
+15. `compile` never replaces an OUT that holds the text being compiled. Without `--into`, it never replaces one that starts with `ROLL` and a count of more routines than the text has.
 
 ## Other rules
 - A damaged routine is refused, the others in its archive are still handled, and the exit code is 1.

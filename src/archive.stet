@@ -19,6 +19,11 @@ Damaged is Shown {
 
 pub fn has_magic(bytes: [u8]) -> Bool { bytes.starts_with(magic) }
 
+// How many routines the bytes say that they have, even if the rest is damaged.
+pub fn stated_count(bytes: [u8]) -> u32? {
+  if has_magic(bytes) { bytes.le32(4) } else { none }
+}
+
 // Where the routine after the first `count` starts, going by their sizes, or none if the bytes run
 // out before that.
 spec fn start_after(bytes: [u8], count: Int) -> Int? {
@@ -68,8 +73,7 @@ pub fn unpack(bytes: [u8]) -> List<[u8]> fails Damaged {
     bytes.le32(4) == result.size and every i in 0..result.size { is_routine(bytes, i, result[i]) }
   }
 
-  if not has_magic(bytes) { fail :not_an_archive }
-  count = bytes.le32(4) else fail :not_an_archive
+  count = stated_count(bytes) else fail :not_an_archive
   var routines = List<[u8]>(), at: Size = 8
   for number in 1..=Int(count) {
     invariant routines.size == number - 1 and start_after(bytes, routines.size) == at

@@ -9,9 +9,10 @@ import ./glossary
 import ./recompiler { Recompiled }
 import ./routine { Routine }
 
-// Each Int is a routine's number.
+// Each Int is a routine's number, apart from the counts.
 pub type Refusal =
   | no_routines
+  | loses_routines(old_count: Int, new_count: Int)
   | misnumbered(found: Int, expected: Int)
   | repeated(Int)
   | not_in_archive(Int)
@@ -21,6 +22,8 @@ Refusal is Shown {
   fn text(self) -> Text {
     match self {
       :no_routines => "there are no routines to compile"
+      :loses_routines(old_count, new_count) =>
+        "the output has {old_count} routines, and the text only {new_count}: to mend it, use --into"
       :misnumbered(found, expected) =>
         "routine {found} is where routine {expected} should be: number them 1, 2, 3 and so on"
       :repeated(number) => "routine {number} is there twice"
@@ -38,7 +41,17 @@ spec fn is_compiled(code: [u8], written: Recompiled) -> Bool {
   }
 }
 
-pub fn compile(text: Str) -> List<u8> { archive.pack(compile_in_order(read_routines(text))) }
+// Returns a new archive, to take the place of the bytes `replaced`.
+pub fn compile(text: Str, replaced: [u8] = []) -> List<u8> {
+  all = read_routines(text)
+
+  // This comes before the numbering is checked, since renumbering a mend would be the wrong cure.
+  if archive.stated_count(replaced) is some(count) and count > all.size {
+    fail Refusal.loses_routines(count, all.size)
+  }
+
+  archive.pack(compile_in_order(all))
+}
 
 fn compile_in_order(all: [Recompiled]) -> List<List<u8>> {
   claim if succeeds {

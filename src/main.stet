@@ -207,15 +207,21 @@ fn compile(file: cli.FileOrDash, compiling: Compiling) -> Problems {
   // OUT is read first, so that another run's mend is noticed however long the input takes to come.
   out = compiling.output?.path()
   seen = if out is some(path) { snapshot_of(path) } else { none }
+  replaced = seen?.bytes else []
+
   input = read(file)
   bytes = if compiling.into is some(into) {
     crate = read(into)
     compiler.compile_into(as_text(input), crate)
   } else {
-    compiler.compile(as_text(input))
+    compiler.compile(as_text(input), replaced)
   }
 
   path = out else return write_archive(bytes)
+  if replaced == input {
+    fail error.other("the output holds the text that's being compiled, which would be lost")
+  }
+
   save_archive(path, seen, bytes)
   Problems {}
 }
