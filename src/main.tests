@@ -292,6 +292,17 @@ test "a refused compile says why, and writes nothing" with scenarios {
   })
 }
 
+test "a rename that misses one place is refused" with scenarios {
+  with_rolls("", () => {
+    text = "routine 1 \{\n  lift = lever() / 8\n  swell(lift + v7)\n"
+      + "  if t1 > 10 \{\n    sustain(127)\n  }\n}\n"
+    expect run_command("{each("compile", "play")} -", input: text) == CommandResult {
+      exit_code: 1,
+      stderr: "pianola: t1 is read, but is set nowhere in its routine, on line 4, column 6\n",
+    }
+  })
+}
+
 test "compile exits with 2 for a file that it can't read or write" with scenarios {
   with_rolls("", () => {
     expect run_command("compile x")
