@@ -1,4 +1,8 @@
+import ./decompiler { decompile }
+import ./encoder { encode }
+import ./generator
 import ./machine
+import ./routine { verify }
 
 fn heard(body: Str) -> Text {
   instructions = recompile("routine 1 \{ {body} }")[0].instructions
@@ -84,14 +88,42 @@ test "a name starts with a lower-case letter, and has no capitals" {
 }
 
 test "a name that's read, but set nowhere in its routine, is a slip" {
-  name = each("levle", "x", "t", "v1x", "t_1", "u1")
+  name = each(
+    "levle",
+    "x",
+    "t",
+    "v1x",
+    "t_1",
+    "u1",
+    "s4",
+    "t5",
+    "v01",
+    "v256",
+    "t99999999999999999999999",
+  )
   expect mistake_in("level = 80\nswell({name}) soft(other) soft({name})")
     == "3:7: {name} is read, but is set nowhere in its routine"
   expect mistake_in("{name} = 1 } routine 2 \{\nswell({name})").starts_with("3:7: {name} is read")
 }
 
-test "the decompiler's kind of name needn't be set" {
-  expect heard(`soft(v3 + s4 + t5 + v01 + v256 + t99999999999999999999999)`) == "soft(0)"
+test "v0 to v255 needn't be set" { expect heard("soft(v{each(0..256)})") == "soft(0)" }
+
+test "any name that the decompiler made is a slip, if it's only renamed where it's set" (
+  seed: u32,
+) {
+  text = decompile(verify(encode(generator.routine(seed, 1, 60, true))), 1)
+  words = words_of(text)
+  for name in Set.of(words.map(word => "{word}")) {
+    if not names.is_numbered(name) or name.starts_with("v") { continue }
+    is_read = words.count(word => word == name) > text.count(" {name} = ")
+    if is_read {
+      renamed = text.replace(" {name} = ", " better = ")
+      expect recompile(renamed) fails scan.ParseError {
+        message: "{name} is read, but is set nowhere in its routine",
+        ..,
+      }
+    }
+  }
 }
 
 test "texts read alike if they differ only in comments, spaces and line breaks" {
