@@ -46,8 +46,8 @@ comment.
 
 A name is a lower-case letter and then any lower-case letters, digits and underscores. It can't be a
 word of the pseudocode: `routine`, a statement's keyword, `and`, `or`, a command or a call. Every name
-starts at 0. One that's read has to be set somewhere in its routine, unless it's `v`, `s` or `t` and
-then digits.
+starts at 0. One that's read has to be set somewhere in its routine, unless it's one of `v0` to
+`v255`.
 
 From the loosest to the tightest, the operators are `or`; `and`; the comparisons; `&`, `|`, `^`, `<<`
 and `>>`; `+` and `-`; `*`, `/` and `%`; and a leading `-`. The sensors, `abs`, `is_zero`, `min` and

@@ -37,7 +37,7 @@
 - `play` takes an empty file as pseudocode with no routines, and exits with 0. `compile` refuses it, even with `--into`.
 - `play` and `check` stop a routine after `--steps` instructions, a million by default. `play` reports that, and exits with 1. `check` counts it apart, as the same so far. Pseudocode is compiled to be played, so its steps aren't the bytecode's.
 - `play` and `compile` refuse hand-written pseudocode that's nested more than about 256 deep.
-- Names go by their spelling, so `v01` isn't `v1`. Like `v256`, it's one of the names that share variables, and it needn't be set.
+- Names go by their spelling, so `v01` isn't `v1`. Like `v256`, it's one of the names that share variables, and it has to be set if it's read.
 - A name counts as set if any statement of its routine assigns it, even one that no path reaches. Labels are apart from names, and may be any word.
 - If pseudocode has several routines with the number that `--routine` gives, `play` plays them all.
 - `play --routine N` refuses a text that has a mistake in any of its routines.

@@ -11,20 +11,20 @@ pub type Names {
 
 pub fn Names.new() -> Names { Names {} }
 
-// Whether it's the kind of name that the decompiler writes, which needn't be set.
+// Whether it's the kind of name that the decompiler writes.
 pub fn is_numbered(word: Str) -> Bool {
   word.size > 1 and word[0] is 'v' | 's' | 't' and word.bytes[1..].all(byte => byte.is_digit())
 }
 
 // Notes that the name is read at this offset, and returns its variable.
 pub fn Names.read(edit self, name: Str, at: Size) -> Size {
-  if not is_numbered(name) { _ = @first_reads.get_or_insert(name, at) }
+  if roll_variable(name) is none { _ = @first_reads.get_or_insert(name, at) }
   @variable(name)
 }
 
 // Notes that the name is set, and returns its variable.
 pub fn Names.set(edit self, name: Str) -> Size {
-  if not is_numbered(name) { @assigned.add(name) }
+  if roll_variable(name) is none { @assigned.add(name) }
   @variable(name)
 }
 
