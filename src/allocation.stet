@@ -55,33 +55,20 @@ pub fn allocate(instructions: [Instruction]) -> List<Instruction>? {
     if not mentions[variable].is_empty() { reserved.add(u8(variable)) }
   }
 
-  var search = Search(instructions), taken = List.filled(instructions.size, reserved)
-  var homes = List<u8?>()
+  var search = Search(instructions), taken = List.filled(instructions.size, VariableSet())
+  var homes = List<u8>()
   spec var plan = Plan { homes: [], uses: [] }
   for name in variable_count..mentions.size {
     invariant homes.size == name - variable_count
       and plan.homes == homes
       and is_sound(plan, instructions)
-    invariant taken.size == instructions.size and every at in 0..taken.size {
-      every variable: u8 {
-        if is_mentioned(variable, instructions) { taken[at].has(variable) }
-      }
+    invariant taken.size == instructions.size and every i in 0..homes.size {
+      every at in plan.uses[i] { at < taken.size and taken[at].has(homes[i]) }
     }
 
-    invariant every i in 0..homes.size {
-      if homes[i] is some(home) {
-        every at in plan.uses[i] { at < taken.size and taken[at].has(home) }
-      }
-    }
-
-    if mentions[name].any(at => instructions[at] is :store(_)) {
-      in_use = search.in_use(mentions[name])
-      homes.push(try take_home(in_use, edit taken))
-      spec plan = Plan { homes, uses: plan.uses + [in_use] }
-    } else {
-      homes.push(none)
-      spec plan = Plan { homes, uses: plan.uses + [[]] }
-    }
+    in_use = search.in_use(mentions[name])
+    homes.push(try take_home(in_use, reserved, edit taken))
+    spec plan = Plan { homes, uses: plan.uses + [in_use] }
   }
 
   allocated = instructions.map(instruction => moved(instruction, homes))
@@ -207,10 +194,10 @@ fn queue_new(places: [u32], edit is_found: [Bool], edit unvisited: List<Size>) {
   }
 }
 
-// Takes the lowest variable that's free at all of these instructions.
-fn take_home(in_use: [Size], edit taken: [VariableSet]) -> u8? {
+// Takes the lowest variable that isn't reserved, and is free at all of these instructions.
+fn take_home(in_use: [Size], reserved: VariableSet, edit taken: [VariableSet]) -> u8? {
   claim if result is some(home) {
-    every at in in_use {
+    not reserved.has(home) and every at in in_use {
       at < taken.size and not (old taken)[at].has(home) and taken[at].has(home)
     }
   }
@@ -221,8 +208,9 @@ fn take_home(in_use: [Size], edit taken: [VariableSet]) -> u8? {
     }
   }
 
-  var blocked = VariableSet()
+  var blocked = reserved
   for index, at in in_use {
+    invariant every variable: u8 { blocked.has(variable) or not reserved.has(variable) }
     invariant every done in in_use[..index] {
       done < taken.size and every variable: u8 {
         if taken[done].has(variable) { blocked.has(variable) }
@@ -237,18 +225,13 @@ fn take_home(in_use: [Size], edit taken: [VariableSet]) -> u8? {
   home
 }
 
-// `homes` starts with the name 256. One that's never set has no home, since it's always 0.
-fn moved(instruction: Instruction, homes: [u8?]) -> Instruction {
+// `homes` starts with the name 256.
+fn moved(instruction: Instruction, homes: [u8]) -> Instruction {
   claim is_moved(result, instruction, homes)
 
   match instruction {
-    :load(name) if name >= variable_count => if homes[name - variable_count] is some(home) {
-      :load(home)
-    } else {
-      :push(0)
-    }
-    :store(name) if name >= variable_count =>
-      :store(homes[name - variable_count] else panic("a name that's set has a home"))
+    :load(name) if name >= variable_count => :load(homes[name - variable_count])
+    :store(name) if name >= variable_count => :store(homes[name - variable_count])
     else => instruction
   }
 }

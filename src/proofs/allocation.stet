@@ -66,21 +66,17 @@ spec fn covers(in_use: [Size], name: Int, instructions: [Instruction]) -> Bool {
   }
 }
 
-spec fn is_housed(name: Int, home: u8?, in_use: [Size], instructions: [Instruction]) -> Bool {
-  match home {
-    some(variable) =>
-      covers(in_use, name, instructions) and not is_mentioned(variable, instructions)
-    none => every at in 0..instructions.size { not is_store(instructions[at], name) }
-  }
+spec fn is_housed(name: Int, home: u8, in_use: [Size], instructions: [Instruction]) -> Bool {
+  covers(in_use, name, instructions) and not is_mentioned(home, instructions)
 }
 
 // `homes[i]` is the home of the name 256 + i, and `uses[i]` is where it's in use.
-spec data Plan { homes: List<u8?>, uses: List<List<Size>> }
+spec data Plan { homes: List<u8>, uses: List<List<Size>> }
 
 spec fn are_apart(plan: Plan) -> Bool {
   plan.homes.size == plan.uses.size and every one in 0..plan.homes.size {
     every other in 0..plan.homes.size {
-      if one != other and plan.homes[one] is not none and plan.homes[one] == plan.homes[other] {
+      if one != other and plan.homes[one] == plan.homes[other] {
         every at in plan.uses[one] { not plan.uses[other].has(at) }
       }
     }
@@ -93,19 +89,15 @@ spec fn is_sound(plan: Plan, instructions: [Instruction]) -> Bool {
   }
 }
 
-spec fn is_moved(new: Instruction, earlier: Instruction, homes: [u8?]) -> Bool {
+spec fn is_moved(new: Instruction, earlier: Instruction, homes: [u8]) -> Bool {
   match earlier {
-    :load(name) if name >= 256 => match homes.get(name - 256) {
-      some(some(home)) => new is :load(variable) and variable == home
-      some(none) => new is :push(0)
-      none => false
-    }
-    :store(name) if name >= 256 => homes.get(name - 256) is some(some(home)) and is_store(new, home)
+    :load(name) if name >= 256 => new is :load(variable) and homes.get(name - 256) == variable
+    :store(name) if name >= 256 => homes.get(name - 256) is some(home) and is_store(new, home)
     else => new == earlier
   }
 }
 
-spec fn are_moved(new: [Instruction], earlier: [Instruction], homes: [u8?]) -> Bool {
+spec fn are_moved(new: [Instruction], earlier: [Instruction], homes: [u8]) -> Bool {
   new.size == earlier.size and every at in 0..new.size { is_moved(new[at], earlier[at], homes) }
 }
 
@@ -122,12 +114,11 @@ spec fn holds_values(
       not is_mentioned(name, instructions) or new.get(name) == earlier.get(name)
     } else {
       match plan.homes.get(name - 256) {
-        some(some(home)) => if Size.of(next) is some(at)
+        some(home) => if Size.of(next) is some(at)
             and at < instructions.size
             and plan.uses[name - 256].has(at) {
           is_store(instructions[at], name) or new.get(home) == earlier.get(name)
         }
-        some(none) => earlier.get(name) == 0
         none => true
       }
     }
