@@ -514,3 +514,22 @@ test "a wrong LIST is a wrong command line, whatever FILE is" with scenarios {
       == CommandResult { exit_code: 2, stderr: "pianola: in --names, {problem} (see --help)\n" }
   })
 }
+
+test "after a mend with --names, her names are on the same values" with scenarios {
+  with_rolls("", () => {
+    original = `routine 1 { v1 = 40 v0 = 0 while v0 < 4 { swell(v1) v0 = v0 + 1 } } `
+      + `routine 2 { v1 = 7 sustain(v1) }`
+    expect run_command("compile - --output rolls", input: original) == CommandResult {}
+
+    naming = "--names v1=level,v0=bar,v2=spare"
+    shown = run_command("decompile rolls {naming}").stdout
+    mended = shown
+      .replace("level = 40", "level = 50")
+      .replace("swell(level)", "lift = lever() / 8\n    swell(level + lift)")
+    expect run_command(
+      "compile - {each("", "--into rolls")} --output rolls {naming}",
+      input: mended,
+    ) == CommandResult {}
+    expect run_command("decompile rolls {naming}").stdout == mended.replace("lift", "v3")
+  })
+}
