@@ -533,3 +533,35 @@ test "after a mend with --names, her names are on the same values" with scenario
     expect run_command("decompile rolls {naming}").stdout == mended.replace("lift", "v3")
   })
 }
+
+// How a routine uses a name, which the LIST may give to the variable that's drawn for it.
+type Use = unlisted | by_name | by_number | listed_but_unused
+
+test "a listed variable holds just what she put in it" (all_uses: [Use; 6], order: [u8; 6])
+    with scenarios {
+  variables = List.filled_by(6, i => i).sorted_by(i => order[i])
+  var list = "v255=spare", sets = "", reads = ""
+  for i, use in all_uses {
+    if use != :unlisted { list.add(",v{variables[i]}=name_{i}") }
+    if use == :listed_but_unused { continue }
+    spelled = if use == :by_number { "v{variables[i]}" } else { "name_{i}" }
+    sets.add("{spelled} = {i} ")
+    reads.add("soft({spelled}) ")
+  }
+
+  with_rolls("routine beat wait end", () => {
+    text = "routine 1 \{ {sets} {reads} }"
+    command = "compile - {each("", "--into rolls")} --output rolls --names {list}"
+    expect run_command(command, input: text) == CommandResult {}
+    expect run_command("play rolls") == run_command("play -", input: text)
+
+    // Each name was set to its own number, so a value says whose it is.
+    shown = run_command("decompile rolls --names {list}").stdout
+    for i, use in all_uses {
+      for value in 0..6 {
+        is_hers = value == i and use is :by_name | :by_number
+        expect shown.contains("name_{i} = {value}") == is_hers
+      }
+    }
+  })
+}
