@@ -1,7 +1,7 @@
 # Notes
 
 ## Open questions
-- Should `compile` take `--names` too? It doesn't know that `level` was `v3`, so in an edited routine `level` gets any free variable, and `v3` may get another value. The routine plays as it's written, but decompiling it with the same LIST can then show her names on other values.
+None.
 
 ## Rules that must always hold
 1. The pseudocode sends the piano the same commands as the roll does, in the same order.
@@ -19,6 +19,7 @@
 13. Without `--names`, `decompile` prints what it did before it had that option.
 14. No mend is lost because two runs overlapped. The runs that succeed leave OUT as if they had run one after another, and a killed run blocks no later one.
 15. `compile` never replaces an OUT that holds the text being compiled. Without `--into`, it never replaces one that starts with `ROLL` and a count of more routines than the text has.
+16. In a routine that's compiled with `--names`, each listed variable holds only what she put in it.
 
 ## Other rules
 - A damaged routine is refused, the others in its archive are still handled, and the exit code is 1.
@@ -43,7 +44,7 @@
 - `play --routine N` refuses a text that has a mistake in any of its routines.
 - `--names` takes pairs such as `v3=level`, with commas between them and no spaces. The variable is spelled as `decompile` prints it, so not `v03`. The name is one that pseudocode allows, but not `v`, `s` or `t` and then digits. No variable or name comes twice. Any other LIST, even an empty one, is a wrong command line, and the message gives the first pair at fault. If the option is repeated, the last LIST is used.
 - If a routine reads a named variable and never sets it, its pseudocode starts with a line such as `level = 0`, since `play` and `compile` would otherwise refuse the name as a slip. Those lines are in the order of the variables' numbers.
-- For `--into`, a routine isn't edited if it reads as `decompile` prints it with any LIST. So just giving its variables names by hand isn't an edit either.
+- For `--into`, a routine isn't edited if it reads as `decompile` prints it with any LIST. So just giving its variables names by hand isn't an edit either. The LIST that `compile` is given plays no part in that.
 - An OUT that's a file has to be readable, or `compile` exits with 2, since it can't tell what it would replace.
 - `compile --output -` writes to standard output.
 - Every fourth routine from `generate` may have tangled flow.

@@ -1,5 +1,6 @@
 // Fits a routine's names into the roll's 256 variables. A variable from 256 up stands for a name
-// that needs a home. Those below stay where they are, and aren't shared.
+// that needs a home. Those below stay where they are, and aren't shared. Nor is one that she has
+// listed a name for, even if the routine doesn't use it.
 //
 // A name is *in use* at each instruction that mentions it, and wherever some path goes on to read
 // it without setting it first. Two names can share a home if they're never in use together. One
@@ -28,28 +29,38 @@ spec fn sound_alike(one: Run?, other: Run?) -> Bool {
     and first.next == second.next
 }
 
-// Returns the same instructions with each name in its home, or none if a name finds none free.
-// Each name in turn takes the lowest that it can. Since at most 256 are in use at an instruction,
-// none is visited more often than that.
-pub fn allocate(instructions: [Instruction]) -> List<Instruction>? {
-  claim if result is some(allocated) { play_alike(allocated, instructions) }
-
-  // The roll's variables stay, and no name is put in one that's mentioned.
-  claim if result is some(allocated) {
-    allocated.size == instructions.size and every at in 0..instructions.size {
-      every variable in 0..256 {
-        if is_mentioned(variable, instructions) {
-          is_mention(allocated[at], variable) == is_mention(instructions[at], variable)
-        }
+// The roll's variables stay, and no other name is put in one that's mentioned or listed.
+pub spec fn keeps_variables(
+  allocated: [Instruction],
+  written: [Instruction],
+  listed: VariableSet,
+) -> Bool {
+  allocated.size == written.size and every at in 0..written.size {
+    every variable: u8 {
+      if listed.has(variable) or is_mentioned(variable, written) {
+        is_mention(allocated[at], variable) == is_mention(written[at], variable)
       }
     }
   }
+}
+
+// Returns the same instructions with each name in its home, or none if a name finds none free.
+// Each name in turn takes the lowest that it can. Since at most 256 are in use at an instruction,
+// none is visited more often than that.
+pub fn allocate(
+  instructions: [Instruction],
+  listed: VariableSet = VariableSet(),
+) -> List<Instruction>? {
+  claim if result is some(allocated) { play_alike(allocated, instructions) }
+  claim if result is some(allocated) { keeps_variables(allocated, instructions, listed) }
 
   mentions = list_mentions(instructions)
-  var reserved = VariableSet()
+  var reserved = listed
   for variable in 0..variable_count {
     invariant every done: u8 {
-      if done < variable and is_mentioned(done, instructions) { reserved.has(done) }
+      if listed.has(done) or (done < variable and is_mentioned(done, instructions)) {
+        reserved.has(done)
+      }
     }
 
     if not mentions[variable].is_empty() { reserved.add(u8(variable)) }

@@ -5,7 +5,7 @@ import ./archive
 import ./bytecode { spells }
 import ./decompiler
 import ./encoder
-import ./glossary
+import ./glossary { Glossary }
 import ./recompiler { Recompiled }
 import ./routine { Routine }
 
@@ -16,6 +16,7 @@ pub type Refusal =
   | misnumbered(found: Int, expected: Int)
   | repeated(Int)
   | not_in_archive(Int)
+  | clash(Int, pair: Text)
   | does_not_fit(Int)
 
 Refusal is Shown {
@@ -28,22 +29,25 @@ Refusal is Shown {
         "routine {found} is where routine {expected} should be: number them 1, 2, 3 and so on"
       :repeated(number) => "routine {number} is there twice"
       :not_in_archive(number) => "the archive has no routine {number}"
+      :clash(number, pair) => "routine {number}: it has both sides of {pair}, so choose one"
       :does_not_fit(number) => "routine {number}: its names don't fit in the roll's 256 variables"
     }
   }
 }
 
-// The bytes are a sound routine, which sends the same commands as the one that's written.
+// The bytes are a sound routine, which sends the same commands as the one that's written, and
+// has her values in her variables.
 spec fn is_compiled(code: [u8], written: Recompiled) -> Bool {
-  any sound: Routine {
+  written.clash is none and any sound: Routine {
     spells(code, sound.instructions, sound.offsets)
       and allocation.play_alike(sound.instructions, written.instructions)
+      and allocation.keeps_variables(sound.instructions, written.instructions, written.listed)
   }
 }
 
 // Returns a new archive, to take the place of the bytes `replaced`.
-pub fn compile(text: Str, replaced: [u8] = []) -> List<u8> {
-  all = read_routines(text)
+pub fn compile(text: Str, replaced: [u8] = [], her_names: Glossary = Glossary()) -> List<u8> {
+  all = read_routines(text, her_names)
 
   // This comes before the numbering is checked, since renumbering a mend would be the wrong cure.
   if archive.stated_count(replaced) is some(count) and count > all.size {
@@ -69,8 +73,8 @@ fn compile_in_order(all: [Recompiled]) -> List<List<u8>> {
 }
 
 // Returns the archive `crate`, with each routine of the text in place of the one with its number.
-pub fn compile_into(text: Str, crate: [u8]) -> List<u8> {
-  archive.pack(mend(archive.unpack(crate), read_routines(text)))
+pub fn compile_into(text: Str, crate: [u8], her_names: Glossary = Glossary()) -> List<u8> {
+  archive.pack(mend(archive.unpack(crate), read_routines(text, her_names)))
 }
 
 fn mend(originals: [[u8]], mends: [Recompiled]) -> List<List<u8>> {
@@ -112,8 +116,8 @@ fn is_unedited(written: Recompiled, original: [u8]) -> Bool {
   recompiler.reads_alike(written.text, her_names.apply(plain))
 }
 
-fn read_routines(text: Str) -> List<Recompiled> {
-  routines = recompiler.recompile(text)
+fn read_routines(text: Str, her_names: Glossary) -> List<Recompiled> {
+  routines = recompiler.recompile(text, her_names)
   if routines.is_empty() { fail Refusal.no_routines }
   routines
 }
@@ -122,8 +126,9 @@ fn read_routines(text: Str) -> List<Recompiled> {
 fn code_of(written: Recompiled) -> List<u8> {
   claim if succeeds { is_compiled(result, written) }
 
-  allocated =
-    allocation.allocate(written.instructions) else fail Refusal.does_not_fit(written.number)
+  if written.clash is some(pair) { fail Refusal.clash(written.number, pair) }
+  allocated = allocation.allocate(written.instructions, written.listed)
+    else fail Refusal.does_not_fit(written.number)
   code = encoder.encode(allocated)
   verified = routine.verify(code) catch refusal { panic("compiled code is damaged: {refusal}") }
   if verified.instructions != allocated { panic("compiled code doesn't read back") }

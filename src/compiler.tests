@@ -1,3 +1,4 @@
+import scan
 import ./assembler { assemble }
 import ./bytecode { Instruction }
 import ./comparison { compare }
@@ -151,4 +152,38 @@ test "with her names, anything that no list would print is an edit" {
 
   text = "routine 1 \{ {body} }"
   expect compile_into(text, archive_of(named)) == compile(text)
+}
+
+fn compile_with(list: Str, text: Str) -> List<u8> { compile(text, her_names: glossary.parse(list)) }
+
+test "each routine may write a listed variable either way, but not both" {
+  expect compile_with("v1=level", `routine 1 { level = 5 } routine 2 { soft(v1) }`)
+    == archive_of("routine push 5 store v1 end routine load v1 soft end")
+
+  body = each("level = 5 soft(v1)", "v1 = 5 soft(level)", "v1 = 5 return level = 6")
+  expect compile_with("v1=level", "routine 1 \{ } routine 2 \{ {body} }") fails Refusal.clash(
+    2,
+    "v1=level",
+  )
+}
+
+test "a listed name that's read still has to be set" {
+  expect compile_with("v1=level", `routine 1 { soft(level) }`) fails scan.ParseError {
+    message: "level is read, but is set nowhere in its routine",
+    ..,
+  }
+}
+
+test "listed variables count toward the limit, though the routine doesn't use them" {
+  list = List.filled_by(255, i => "v{i}=name_{i}").join(",")
+  text = `routine 1 { x = 5 }`
+  expect compile_with(list, text) == archive_of("routine push 5 store v255 end")
+  expect compile_with("{list},v255=last", text) fails Refusal.does_not_fit(1)
+}
+
+test "an unedited routine keeps its bytes, whatever list it's compiled with" {
+  crate = archive_of(named)
+  her_names = glossary.parse(each("v3=level", "v4=level", "v8=level", "v3=other"))
+  expect compile_into(`routine 1 { level = 7 fade(level, v8) soft(level) }`, crate, her_names)
+    == crate
 }

@@ -1,7 +1,8 @@
-// The restorer's own names for the roll's variables, which `decompile --names` shows.
+// The restorer's own names for the roll's variables, which she gives with `--names`.
 import scan
 import ./names { is_numbered, roll_variable }
 import ./recompiler { is_name, word_bytes, words_of }
+import ./variable_set { VariableSet }
 
 pub table Fault     | message: Str {
   not_a_pair        | "isn't a variable, then =, then a name"
@@ -18,7 +19,14 @@ BadPair is Shown {
   fn text(self) -> Text { "in --names, \"{@pair}\" {@fault.message}" }
 }
 
-pub type Glossary { names: Map<Size, Text> = Map() }
+pub type Glossary {
+  pub readonly names: Map<Size, Text> = Map(),
+  variables: Map<Text, Size> = Map(),
+}
+  // `variables` has the same pairs, the other way round.
+  claim every variable, name in @names { @variables.get(name) == variable }
+  claim every name, variable in @variables { @names.get(variable) == name }
+
   // No two variables have the same name.
   claim every one, name in @names {
     every other, other_name in @names { one == other or name != other_name }
@@ -28,6 +36,20 @@ pub type Glossary { names: Map<Size, Text> = Map() }
   claim every _, name in @names { is_name(name) and not is_numbered(name) }
 
 pub fn Glossary.new() -> Glossary { Glossary {} }
+
+pub fn Glossary.variable_named(self, name: Str) -> Size? {
+  claim every variable: Size { (result == variable) == (@names.get(variable) == name) }
+
+  @variables.get(name)
+}
+
+pub fn Glossary.listed(self) -> VariableSet {
+  claim every variable: u8 { result.has(variable) == @names.has(variable) }
+
+  var listed = VariableSet()
+  for variable, _ in @names { listed.add(u8(variable)) }
+  listed
+}
 
 spec fn Glossary.has_pair(self, pair: Str) -> Bool {
   pair.cut('=') is (spelled, some(name))
@@ -66,8 +88,9 @@ fn Glossary.add(edit self, variable: Size, name: Str) {
   if not is_name(name) { fail Fault.not_a_name }
   if is_numbered(name) { fail Fault.numbered_name }
   if @names.has(variable) { fail Fault.repeated_variable }
-  if @names.any((_, listed) => listed == name) { fail Fault.repeated_name }
+  if @variables.has(name) { fail Fault.repeated_name }
   @names[variable] = name
+  @variables[name] = variable
 }
 
 // Takes a routine as the decompiler prints it, and puts her names in. Unlike `v3`, one of those is

@@ -29,7 +29,7 @@ type Command =
   // play an archive and its pseudocode, and compare them
   | check(file: cli.FileOrDash, Playing)
   // make an archive from pseudocode
-  | compile(file: cli.FileOrDash, Compiling)
+  | compile(file: cli.FileOrDash, Compiling, Naming)
   // make an archive from assembly text
   | assemble(file: cli.FileOrDash)
   // make up an archive
@@ -40,7 +40,7 @@ data Choice {
 }
 
 data Naming {
-  names: cli.AnyText? = none,  // show variables by these names, as in v3=level,v8=bar
+  names: cli.AnyText? = none,  // call variables by these names, as in v3=level,v8=bar
 }
 
 data Playing {
@@ -89,6 +89,10 @@ fn Choice.insist_on(self, is_there: fn(Int) -> Bool) {
   }
 }
 
+fn Naming.glossary(self) -> Glossary {
+  if @names is some(list) { glossary.parse(list.text()) } else { Glossary() }
+}
+
 // Calls `handle` with each chosen routine that's sound and its number, and reports those that
 // aren't.
 fn for_each_routine(
@@ -114,7 +118,7 @@ fn for_each_routine(
 }
 
 fn decompile(file: cli.FileOrDash, choice: Choice, naming: Naming) -> Problems {
-  her_names = if naming.names is some(list) { glossary.parse(list.text()) } else { Glossary() }
+  her_names = naming.glossary()
   var is_first = true
   for_each_routine(read(file), choice, (_, number, verified) => {
     if not is_first { Console.print("") }
@@ -175,7 +179,7 @@ fn check(input: [u8], playing: Playing, pseudocode_of: fn(Routine, Int) -> Text)
   found
 }
 
-fn compile(file: cli.FileOrDash, compiling: Compiling) -> Problems {
+fn compile(file: cli.FileOrDash, compiling: Compiling, naming: Naming) -> Problems {
   // Nothing is written until the whole archive has been made.
   claim before save_archive(_, _, _) {
     compiler.compile returned _ or compiler.compile_into returned _
@@ -204,6 +208,8 @@ fn compile(file: cli.FileOrDash, compiling: Compiling) -> Problems {
   claim never uses files except [files.read, save_archive]
   claim never uses Stdout except [save_archive, write_archive]
 
+  her_names = naming.glossary()
+
   // OUT is read first, so that another run's mend is noticed however long the input takes to come.
   out = compiling.output?.path()
   seen = if out is some(path) { snapshot_of(path) } else { none }
@@ -212,9 +218,9 @@ fn compile(file: cli.FileOrDash, compiling: Compiling) -> Problems {
   input = read(file)
   bytes = if compiling.into is some(into) {
     crate = read(into)
-    compiler.compile_into(as_text(input), crate)
+    compiler.compile_into(as_text(input), crate, her_names)
   } else {
-    compiler.compile(as_text(input), replaced)
+    compiler.compile(as_text(input), replaced, her_names)
   }
 
   path = out else return write_archive(bytes)
@@ -278,7 +284,7 @@ fn write_archive(bytes: [u8]) -> Problems {
 }
 
 fn Command.reads_stdin_twice(self) -> Bool {
-  :compile(file, compiling) = self else return false
+  :compile(file, compiling, _) = self else return false
   file.file() is none and compiling.into is some(into) and into.file() is none
 }
 
@@ -287,7 +293,7 @@ fn run(command: Command) -> Problems {
     :decompile(file, choice, naming) => decompile(file, choice, naming)
     :play(file, playing, choice) => play(read(file), playing, choice)
     :check(file, playing) => check(read(file), playing, decompiler.decompile)
-    :compile(file, compiling) => compile(file, compiling)
+    :compile(file, compiling, naming) => compile(file, compiling, naming)
     :assemble(file) => write_archive(assemble(read(file)))
     :generate(generating) => write_archive(generate(generating))
   }

@@ -510,7 +510,8 @@ test "a wrong LIST is a wrong command line, whatever FILE is" with scenarios {
       ("v0=depth,", `"" isn't a variable, then =, then a name`),
     )
 
-    expect run_command("decompile {each("rolls", "missing", "-")} --names {list}", input: "junk")
+    command = each("decompile", "compile", "compile --into missing")
+    expect run_command("{command} {each("rolls", "missing", "-")} --names {list}", input: "junk")
       == CommandResult { exit_code: 2, stderr: "pianola: in --names, {problem} (see --help)\n" }
   })
 }
@@ -562,6 +563,16 @@ test "a listed variable holds just what she put in it" (all_uses: [Use; 6], orde
         is_hers = value == i and use is :by_name | :by_number
         expect shown.contains("name_{i} = {value}") == is_hers
       }
+    }
+  })
+}
+
+test "a routine that has both a variable and her name for it is refused" with scenarios {
+  with_rolls("", () => {
+    text = `routine 1 { level = 50 v1 = 8 fade(level, v1) }`
+    expect run_command("compile - --names v0=bar,v1=level", input: text) == CommandResult {
+      exit_code: 1,
+      stderr: "pianola: routine 1: it has both sides of v1=level, so choose one\n",
     }
   })
 }

@@ -3,12 +3,19 @@
 import scan
 import ./builder { Builder }
 import ./bytecode { Instruction }
+import ./glossary { Glossary }
 import ./names { Names }
 import ./operators { Binary }
 import ./piano { Action, Sensor }
+import ./variable_set { VariableSet }
 
-// `text` is the routine as it's written, from `routine` to its last brace.
-pub data Recompiled { number: Int, text: Str, instructions: List<Instruction> }
+pub data Recompiled {
+  number: Int,
+  text: Str,  // The routine as it's written, from `routine` to its last brace.
+  instructions: List<Instruction>,
+  listed: VariableSet,  // The variables that she has names for, used or not.
+  clash: Text?,         // A pair such as `v1=level`, if it has both. Then it can't be compiled.
+}
 
 const comments = scan.Comments { line: "#" }
 pub const word_bytes = ascii_set_where(c => c is 'a'..='z' | '0'..='9' | '_')
@@ -41,15 +48,17 @@ const infixes: List<(Text, Binary, Int)> = [
 // The labels that `continue` and `break` go to.
 data Loop { again: Size, out: Size }
 
-type Compiler { input: scan.Scanner, code: Builder = Builder(), names: Names = Names() }
+type Compiler { input: scan.Scanner, code: Builder = Builder(), names: Names }
 
-pub fn recompile(text: Str) -> List<Recompiled> fails scan.ParseError {
+pub fn recompile(text: Str, her_names: Glossary = Glossary()) -> List<Recompiled>
+    fails scan.ParseError {
+  listed = her_names.listed()
   var input = scan.new(text, comments), routines = List<Recompiled>()
   while input.skip_to_token() is not none {
     start = input.offset()
     if not input.eat_keyword("routine", word_bytes) { fail input.error("expected `routine`") }
     number = input.eat_word(word_bytes).to_int() else fail input.error("expected a number")
-    var compiler = Compiler { input }
+    var compiler = Compiler { input, names: Names(her_names) }
     instructions = compiler.routine() catch e {
       fail match e {
         scan.ParseError(mistake) => mistake
@@ -59,7 +68,8 @@ pub fn recompile(text: Str) -> List<Recompiled> fails scan.ParseError {
     }
 
     input = compiler.input
-    routines.push(Recompiled { number, text: input.text_since(start), instructions })
+    clash = compiler.names.first_clash()
+    routines.push(Recompiled { number, text: input.text_since(start), instructions, listed, clash })
   }
 
   routines
@@ -91,7 +101,9 @@ pub fn words_of(text: Str) -> List<Str> {
 
 fn Compiler.routine(edit self) -> List<Instruction> {
   @block(none)
-  if @names.first_slip() is some((name, at)) {
+
+  // If she sets `v1` and reads `level`, it's the clash that she needs to hear about.
+  if @names.first_slip() is some((name, at)) and @names.first_clash() is none {
     fail @input.error_at(at, "{name} is read, but is set nowhere in its routine")
   }
 

@@ -3,6 +3,7 @@
 set -eu
 
 list=$(awk 'BEGIN { for (i = 0; i < 256; i++) printf "%sv%d=her_%d", i ? "," : "", i, i }')
+half=${list%%,v128=*}
 
 # Takes a name. The archive is in the file `rolls`.
 try_rolls() {
@@ -15,12 +16,19 @@ try_rolls() {
   timeout 30 "$PROGRAM" compile named --into rolls --output mended
   cmp rolls mended
 
+  rm -f compiled
   timeout 60 "$PROGRAM" compile named --output compiled
   "$PROGRAM" play rolls --steps 10000000 > expected
   for file in named compiled; do
     "$PROGRAM" play "$file" --steps 10000000 > heard
     cmp expected heard
   done
+
+  # With the list, each of her names goes back in its variable. Half are left for the other names.
+  "$PROGRAM" decompile rolls --names "$half" > half_named
+  timeout 60 "$PROGRAM" compile half_named --names "$half" > by_name
+  sed 's/her_/v/g' half_named | "$PROGRAM" compile - --names "$half" | cmp - by_name
+  "$PROGRAM" play by_name --steps 10000000 | cmp - expected
 }
 
 "$PROGRAM" generate --routines 3000 --size 170 > rolls

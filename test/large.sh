@@ -17,6 +17,7 @@ try_rolls() {
   cmp rolls mended
 
   # Values that are all read later need a variable each, so one shape doesn't fit.
+  rm -f compiled
   code=0
   timeout 30 "$PROGRAM" compile pseudocode --output compiled 2> refusal || code=$?
   case "$1" in
