@@ -187,3 +187,29 @@ test "an unedited routine keeps its bytes, whatever list it's compiled with" {
   expect compile_into(`routine 1 { level = 7 fade(level, v8) soft(level) }`, crate, her_names)
     == crate
 }
+
+// Compiles a routine's body and decompiles it, on one line.
+fn after_a_mend(body: Str) -> Text {
+  crate = compile("routine 1 \{ {body} }")
+  text = decompile(routine.verify(archive.unpack(crate)[0]), 1)
+  lines = text.lines().map(line => "{line.trim()}")
+  lines[1..lines.size - 1].join(" ")
+}
+
+test "a mend keeps its `and`s, its `or`s and its `continue`" {
+  body = each(
+    `while lever() > 20 and loudness() < 100 { if lever() == 30 and pedal() == 0 { swell(1) } `
+      + `else if lever() == 40 or beat() > 8 { swell(100) } wait(2) } fade(64, 8)`,
+    `do { if lever() > 10 { wait(1) if lever() > 20 { continue } wait(2) } wait(3) } `
+      + `while beat() < 9 and pedal() == 0 soft(1)`,
+  )
+
+  expect after_a_mend(body) == body
+}
+
+test "a ladder of joined tests comes back flat" {
+  joint = each("and", "or")
+  arms = List.filled_by(88, i => "if lever() == {i} {joint} pedal() == 0 \{ swell({i}) }")
+  body = arms.join(" else ") + each("", " wait(1)")
+  expect after_a_mend(body) == body
+}
