@@ -12,12 +12,20 @@ import ./routine { verify }
 // The jumps that a block may end with, apart from `return`.
 data Jumps { may_break: Bool = false, may_continue: Bool = false, is_in_do: Bool = false }
 
-// `has_continued` is about the innermost loop.
-type Author { rng: random.Rng, has_continued: Bool = false }
+// `has_continued` is about the innermost loop. Each test has `comparisons` comparisons.
+type Author { rng: random.Rng, comparisons: Int = 1, has_continued: Bool = false }
 
 fn Author.command(edit self) -> Text { "wait({@rng.between(1, 9)})" }
 
-fn Author.test(edit self) -> Text { "lever() > {@rng.between(30, 90)}" }
+fn Author.test(edit self) -> Text { @joined(@comparisons) }
+
+// This many comparisons, with `and`, `or` and parentheses at random.
+fn Author.joined(edit self, count: Int) -> Text {
+  if count == 1 { return "lever() > {@rng.between(30, 90)}" }
+  left = @rng.between(1, count - 1)
+  text = "{@joined(left)} {if @rng.chance(0.5) { "and" } else { "or" }} {@joined(count - left)}"
+  if @rng.chance(0.5) { "({text})" } else { text }
+}
 
 // Statements that some path runs off the end of.
 fn Author.statements(edit self, levels: Int, jumps: Jumps) -> Text {
@@ -81,6 +89,7 @@ fn expect_no_goto(source: Str) {
   original = verify(encode(recompile("routine 1 \{ {source} }")[0].instructions))
   text = decompile(original, 1)
   expect not text.contains("goto")
+  expect not text.contains(" = ")  // Nor is a name added.
 
   recovered = recompile(text)[0].instructions
   expect compare(original.instructions, recovered, 1, 500) != :different
@@ -108,5 +117,40 @@ test "flat flow never gets too deep to nest, however long it goes on" {
     expect_no_goto("{author.statements(1, Jumps {})} ".repeat(70))
     body = author.statements(1, Jumps { may_break: true, may_continue: true })
     expect_no_goto("while {author.test()} \{ {"{body} ".repeat(70)} }")
+  }
+}
+
+test "nested flow comes back nested when its tests have `and` and `or`" {
+  set_time_limit(120s)
+  var author = Author { rng: random.new(4) }
+  for round in 0..4000 {
+    author.comparisons = 2 + round % 4
+    expect_no_goto(author.statements(4, Jumps {}))
+  }
+}
+
+test "up to 32 comparisons come back as one test, which is true when their value isn't 0" {
+  set_time_limit(120s)
+  shape = each(
+    `if ? { soft(1) }`,
+    `if ? { soft(1) } else { soft(2) }`,
+    `if pedal() { soft(1) } else if ? { soft(2) } else { soft(3) }`,
+    `while ? { wait(1) }`,
+    `do { wait(1) } while ?`,
+    `do { if pedal() { soft(1) if beat() { continue } soft(2) } wait(1) } while ?`,
+  )
+
+  var author = Author { rng: random.new(5) }
+  for round in 0..320 {
+    count = 1 + round % 32
+    joined = author.joined(count)
+    source = "routine 1 \{ loop \{ wait(1) {shape} tempo(1) } }"
+    as_test = recompile(source.replace("?", joined))[0].instructions
+    as_value = recompile(source.replace("?", "({joined}) != 0"))[0].instructions
+    expect compare(as_value, as_test, u32(round), 2000) == :same_so_far
+
+    text = decompile(verify(encode(as_test)), 1)
+    expect text.lines().any(line => line.count("lever()") == count)
+    expect not text.contains("goto") and not text.contains(" = ")
   }
 }
