@@ -52,3 +52,10 @@ starts at 0. One that's read has to be set somewhere in its routine, unless it's
 From the loosest to the tightest, the operators are `or`; `and`; the comparisons; `&`, `|`, `^`, `<<`
 and `>>`; `+` and `-`; `*`, `/` and `%`; and a leading `-`. The sensors, `abs`, `is_zero`, `min` and
 `max` are written as calls.
+
+Any value but 0 is true. `a and b` is 0 if a is 0, and otherwise b. `a or b` is a unless that's 0, and
+then it's b. So `3 and 5` is 5, and `3 or 5` is 3.
+
+In the test of an `if`, a `while` or a `do`, up to 32 comparisons that are joined by `and` and `or`
+come back from a roll as one test, or its opposite, with no added name. [NOTES.md](NOTES.md) has two
+exceptions, for a very long comparison and for tests that run together.

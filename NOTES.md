@@ -1,7 +1,7 @@
 # Notes
 
 ## Open questions
-None.
+- Should `decompile` keep each written test whole when several run together? A roll doesn't say where one test ends, so `if A { if B { … } }` comes back as `if A and B`, and `if A { break } if B { break }` as `if A or B`. If together they have over 32 comparisons, the cut is 32 from the end, which may be inside A. Cutting elsewhere would change what existing rolls print, against rules 8 and 13.
 
 ## Rules that must always hold
 1. The pseudocode sends the piano the same commands as the roll does, in the same order.
@@ -28,7 +28,7 @@ None.
 - An unknown opcode, a jump past the end and taking more than the stack has are refused too. A path that runs off the end counts as truncated code, and so does an empty routine.
 - An archive whose own framing is truncated, or that has bytes after its last routine, is refused whole.
 - A value that's computed and dropped within one block is left out. Every store is kept.
-- An expression of more than 15 terms gets a name, a condition joins at most 32 comparisons, and flow that's over 32 levels deep keeps its jumps.
+- An expression of more than 15 terms gets a name, even if it's a comparison in a test, a condition joins at most 32 comparisons, and flow that's over 32 levels deep keeps its jumps.
 - `break` and `continue` are for the innermost loop. Code that leaves two loops and then runs to the routine's end is written in the inner one, if nothing else leads to it. Any other way of leaving two loops at once is a `goto`, and so is skipping to a loop's last statements if an `if` can't do it. Skipping to the test of a `do` is a `continue`.
 - These shapes may get a `goto`, though they could be written without one:
   - a `break` inside two `if`s, in a loop that starts at the very same instruction as the loop around it

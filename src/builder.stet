@@ -40,6 +40,10 @@ pub fn Builder.label_named(edit self, name: Str) -> Size {
 // Puts the label on the next instruction that's added.
 pub fn Builder.place(edit self, label: Size) { @places[label] = @instructions.size }
 
+pub fn Builder.place_all(edit self, labels: [Size]) {
+  for label in labels { @place(label) }
+}
+
 pub fn Builder.place_named(edit self, name: Str) {
   label = @label_named(name)
   if @places[label] is not none { fail BadLabel.repeated(name) }

@@ -19,6 +19,7 @@ pub data Recompiled {
 
 const comments = scan.Comments { line: "#" }
 pub const word_bytes = ascii_set_where(c => c is 'a'..='z' | '0'..='9' | '_')
+const parenthesis_or_comment = ascii_set("()#")
 
 const keywords: List<Text> = [
   "routine", "if", "else", "while", "do", "loop", "break", "continue", "return", "goto", "and",
@@ -153,13 +154,11 @@ fn Compiler.statement(edit self, innermost: Loop?) {
 fn Compiler.choice(edit self, innermost: Loop?) {
   after = @code.new_label()
   loop {
-    next_arm = @code.new_label()
-    @expression()
-    @code.add(:jump_if_zero(next_arm))
+    next_arm = @condition()
     @block(innermost)
     has_else = @input.eat_keyword("else", word_bytes)
     if has_else { @code.add(:jump(after)) }
-    @code.place(next_arm)
+    @code.place_all(next_arm)
     if has_else and @input.eat_keyword("if", word_bytes) { continue }
     if has_else { @block(innermost) }
     break
@@ -172,21 +171,72 @@ fn Compiler.repetition(edit self, keyword: Str) {
   top = @code.new_label()
   labels = Loop { again: @code.new_label(), out: @code.new_label() }
   @code.place(top)
-  if keyword == "while" { @leave_unless_true(labels) }
+  var if_false = List<Size>()
+  if keyword == "while" { if_false = @condition() }
   @block(labels)
   @code.place(labels.again)
   if keyword == "do" {
     if not @input.eat_keyword("while", word_bytes) { fail @input.error("expected `while`") }
-    @leave_unless_true(labels)
+    if_false = @condition()
   }
 
   @code.add(:jump(top))
   @code.place(labels.out)
+  @code.place_all(if_false)
 }
 
-fn Compiler.leave_unless_true(edit self, labels: Loop) {
-  @expression()
-  @code.add(:jump_if_zero(labels.out))
+// Reads the test of an `if`, a `while` or a `do`. Its code runs on if it's true, and otherwise goes
+// to one of the labels that are returned, for the caller to place. Unlike an expression, it keeps
+// no value on the stack across a jump, which the decompiler would have to name.
+fn Compiler.condition(edit self) -> List<Size> {
+  if_true = @code.new_label()
+  var if_false = @clause()
+  loop {
+    while @input.eat_keyword("and", word_bytes) { if_false.append(@clause()) }
+    if not @input.eat_keyword("or", word_bytes) { break }
+    @code.add(:jump(if_true))
+    @code.place_all(if_false)
+    if_false = @clause()
+  }
+
+  @code.place(if_true)
+  if_false
+}
+
+// Does the same for one of the parts that a condition joins.
+fn Compiler.clause(edit self) -> List<Size> {
+  max_depth 256
+
+  if @is_at_inner_condition() {
+    @input.expect_token("(")
+    if_false = @condition()
+    @input.expect_token(")")
+    return if_false
+  }
+
+  @arithmetic(1)
+  if_zero = @code.new_label()
+  @code.add(:jump_if_zero(if_zero))
+  [if_zero]
+}
+
+// Whether parentheses come next, with no operator after them that needs their value.
+fn Compiler.is_at_inner_condition(self) -> Bool {
+  var ahead = @input, depth = 1
+  if not ahead.eat_token("(") { return false }
+  while depth > 0 {
+    _ = ahead.eat_until_one_of(parenthesis_or_comment)
+    if ahead.eat_token("(") {
+      depth += 1
+    } else if ahead.eat_token(")") {
+      depth -= 1
+    } else if ahead.skip_to_token() is none {
+      return false
+    }
+  }
+
+  _ = ahead.skip_to_token()
+  not infixes.any(infix => ahead.rest.starts_with(infix.0))
 }
 
 fn Compiler.expression(edit self) {

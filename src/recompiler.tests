@@ -54,6 +54,19 @@ test "conditionals and loops" {
   expect heard(`loop { loop { break } soft(1) break } soft(2) return soft(3)`) == "soft(1) soft(2)"
 }
 
+test "as values, `and` and `or` give one of their sides, even inside a test" {
+  expect heard(`accent(3 and 5, 3 or 5) accent(0 and 5, 0 or 5)`) == "accent(5, 3) accent(0, 5)"
+  truth = each(
+    "(3 and 5) == 5",
+    "3 == (3 or 5)",
+    "((3 or 5) - 1) * 2 == 4 and (0 or (2 and 3) - 1)",
+    "-(0 or 2) == -2 and is_zero(1 and 0)",
+    "(3 # é )\n and 5) # (\n == 5",
+  )
+
+  expect heard("if {truth} \{ soft(1) } if 0 or ({truth}) \{ soft(2) }") == "soft(1) soft(2)"
+}
+
 test "a goto may enter a loop" {
   expect heard(`goto b while v0 < 2 { soft(v0) b: v0 = v0 + 1 }`) == "soft(1)"
 }
@@ -71,6 +84,9 @@ test "a mistake is reported where it is" {
   expect mistake_in("break") == "2:1: this isn't in a loop"
   expect mistake_in("goto a") == "1:1: in this routine, no instruction has the label a"
   expect mistake_in("soft({"(".repeat(1000)}").ends_with("this is nested too deeply")
+  expect mistake_in("if (1 or é) \{ }") == "2:10: expected a value"
+  expect mistake_in("if (1 or 2 \{ }") == "2:12: expected `)`"
+  expect mistake_in("if {"(".repeat(1000)}1{")".repeat(1000)}").ends_with("nested too deeply")
   expect mistake_in("loop \{".repeat(1000)).ends_with("this is nested too deeply")
 }
 
