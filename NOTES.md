@@ -2,6 +2,7 @@
 
 ## Open questions
 - Should `decompile` keep each written test whole when several run together? A roll doesn't say where one test ends, so `if A { if B { … } }` comes back as `if A and B`, and `if A { break } if B { break }` as `if A or B`. If together they have over 32 comparisons, the cut is 32 from the end, which may be inside A. Cutting elsewhere would change what existing rolls print, against rules 8 and 13.
+- May `compile` keep a lock file beside OUT? It may only write OUT today, and just checks as it saves that OUT hasn't changed. That leaves two gaps in rule 14. If a run's last sync fails, and another starts before the old file is put back, the second keeps the failed run's mend or, if it made the very same mend, is undone with it. And two runs that each have the other's OUT as their ARCHIVE may both read the old files.
 
 ## Rules that must always hold
 1. The pseudocode sends the piano the same commands as the roll does, in the same order.
@@ -33,7 +34,9 @@
 - These shapes may get a `goto`, though they could be written without one:
   - a `break` inside two `if`s, in a loop that starts at the very same instruction as the loop around it
   - a jump from inside code that otherwise leaves its loop, if it's a `continue` in a `do`, or if all of a `loop`'s `break`s are in such code
-  - over 32 loops in a row that each `continue` from inside two `if`s and otherwise `return`, since each holds the rest of the routine.
+  - over 32 loops in a row that each `continue` from inside two `if`s and otherwise `return`, since each holds the rest of the routine
+  - an `else if` ladder of over 32 arms whose tests each name a value, or of about 60 in which every other arm leaves
+  - a `continue` in a `do` whose test names a value, a `break` in a loop that never goes round, or over 32 comparisons joined by `or`.
 - The named values in the second half of an `and` or an `or` are worked out before the first test, even when the roll would skip them. So `check` takes most of a minute if an endless loop skips 40,000 such instructions.
 - `play` takes an empty file as pseudocode with no routines, and exits with 0. `compile` refuses it, even with `--into`.
 - `play` and `check` stop a routine after `--steps` instructions, a million by default. `play` reports that, and exits with 1. `check` counts it apart, as the same so far. Pseudocode is compiled to be played, so its steps aren't the bytecode's.
