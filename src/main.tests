@@ -392,6 +392,7 @@ test "a crate is mended whole or not at all, whatever fails" with scenarios {
 }
 
 test "any two compiles to one file end as if they had taken turns" with scenarios {
+  set_time_limit(120s)
   with_rolls("routine end routine end", () => {
     write_file("one", `routine 1 { swell(1) }`)
     write_file("two", `routine 2 { swell(2) }`)
