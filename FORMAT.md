@@ -39,6 +39,9 @@ Opcodes 60 to 66 are the commands that the piano receives.
 and then any operand, as in `push -5`, `load v3` or `jump top`. See examples/rolls.asm.
 
 ## Pseudocode
+Pseudocode is UTF-8 text. It's refused if it starts with a byte order mark, so have your editor save
+it without one.
+
 A statement is an assignment, a command such as `fade(v0, 8)`, `if … else if … else`, `while`,
 `do … while`, `loop`, `break`, `continue`, `return`, `goto` or a label. Every name belongs to the
 whole routine, and a `goto` may enter any block. In a `do`, `continue` goes to the test. `#` starts a
@@ -49,9 +52,17 @@ word of the pseudocode: `routine`, a statement's keyword, `and`, `or`, a command
 starts at 0. One that's read has to be set somewhere in its routine, unless it's one of `v0` to
 `v255`.
 
+A label is a word of lower-case letters, digits and underscores, and then a colon, as in `top:`. It
+can't be a word that starts a statement: `if`, `while`, `do`, `loop`, `break`, `continue`, `return`
+or `goto`. Avoid `and`, `or` and `else` too, which are refused wherever they could carry on the
+statement before them.
+
 From the loosest to the tightest, the operators are `or`; `and`; the comparisons; `&`, `|`, `^`, `<<`
 and `>>`; `+` and `-`; `*`, `/` and `%`; and a leading `-`. The sensors, `abs`, `is_zero`, `min` and
 `max` are written as calls.
+
+**Comparisons don't chain.** `20 < x < 120` means `(20 < x) < 120`. A comparison gives 1 or 0, so
+that's true for every `x`. Write `20 < x and x < 120`.
 
 Any value but 0 is true. `a and b` is 0 if a is 0, and otherwise b. `a or b` is a unless that's 0, and
 then it's b. So `3 and 5` is 5, and `3 or 5` is 3.
