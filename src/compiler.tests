@@ -79,6 +79,13 @@ test "a routine keeps its bytes unless more than its comments and spaces are edi
     == archive_of("{first} {second} routine push 7 store v3 load v3 sustain end")
 }
 
+test "a mend drops its own routine's unreached code, and no other's" {
+  original = "routine push 40 swell end push 90 swell end "
+  crate = archive_of(original + original)
+  expect compile_into(`routine 1 { swell(50) } routine 2 { swell(40) }`, crate)
+    == archive_of("routine push 50 swell end {original}")
+}
+
 test "another routine's text is an edit" {
   expect compile_into(`routine 2 { soft(1) soft(1) }`, archive_of(first + third))
     == archive_of("{first} routine push 1 soft push 1 soft end")

@@ -577,3 +577,79 @@ test "a routine that has both a variable and her name for it is refused" with sc
     }
   })
 }
+
+test "assemble prints an archive, and allows spellings that pseudocode doesn't" with scenarios {
+  scenarios.run(main, autostart: false, () => {
+    source = "routine  # counts down\n  push 2 store v01\nloop:\n"
+      + "  load v1 wait load v1 push 1 sub dup store v1 jump_unless_zero loop\n  end\n"
+    expected = archive.pack([
+      [0x08, 2, 0x0b, 1, 0x0a, 1, 0x66, 0x0a, 1, 0x08, 1, 0x31, 0x10, 0x0b, 1, 0x03, 4, 0, 0, 0, 0],
+    ])
+
+    expect run_command("assemble -", input: source) == CommandResult { stdout: as_text(expected) }
+  })
+}
+
+test "check still counts the other routines when one is refused" with scenarios {
+  source = "routine lever swell end routine a: push 1 wait jump a routine a: push 1 jump a"
+  with_rolls("{source} routine end", () => {
+    expect run_command("check rolls --steps 50 --pianist 7") == CommandResult {
+      exit_code: 1,
+      stdout: "the same to the end: 2\nthe same for 50 steps: 1\n",
+      stderr: "pianola: routine 3: refused: paths reach byte 0 with stack depths of both 0 and 1\n",
+    }
+  })
+}
+
+test "decompile saves a value before its variable or its sensor changes" with scenarios {
+  scenarios.run(main, autostart: false, () => {
+    source = "routine push 7 store v0 load v0 push 5 store v0 load v0 fade end "
+      + "routine loudness push 9 swell swell end"
+    expect run_command("decompile -", input: assemble(source)) == CommandResult {
+      stdout: "routine 1 \{\n  v0 = 7\n  t1 = v0\n  v0 = 5\n  fade(t1, v0)\n}\n\n"
+        + "routine 2 \{\n  t1 = loudness()\n  swell(9)\n  swell(t1)\n}\n",
+    }
+  })
+}
+
+test "a routine that's stopped doesn't stop the others" with scenarios {
+  with_rolls("routine a: push 1 wait jump a routine push 3 soft end", () => {
+    expect run_command("play rolls --steps 5") == CommandResult {
+      exit_code: 1,
+      stdout: "routine 1\n  wait(1)\n  wait(1)\nroutine 2\n  soft(3)\n",
+      stderr: "pianola: routine 1: still playing after 5 steps\n",
+    }
+  })
+}
+
+test "generate can make an archive of no routines" with scenarios {
+  scenarios.run(main, autostart: false, () => {
+    expect run_command("generate --routines 0")
+      == CommandResult { stdout: as_text(concat(["ROLL", [0, 0, 0, 0]])) }
+  })
+}
+
+test "if the text and OUT are both at fault, just one reason is given" with scenarios {
+  with_rolls("routine end routine end", () => {
+    (text, options, reason) = each(
+      (`routine 1 { hum }`, "--output rolls", "expected a statement, on line 1, column 13"),
+      ("", "--output rolls", "there are no routines to compile"),
+      (
+        `routine 1 { v1 = 1 level = 2 }`,
+        "--names v1=level --output rolls",
+        "the output has 2 routines, and the text only 1: to mend it, use --into",
+      ),
+      (
+        `routine 2 { }`,
+        "--output text",
+        "routine 2 is where routine 1 should be: number them 1, 2, 3 and so on",
+      ),
+      (`routine 3 { }`, "--into rolls --output text", "the archive has no routine 3"),
+      (`routine 1 { hum }`, "--into text --output text", "this isn't an archive of rolls"),
+    )
+
+    write_file("text", text)
+    expect run_command("compile text {options}")
+      == CommandResult { exit_code: 1, stderr: "pianola: {reason}\n" }
+  })
+}

@@ -37,6 +37,11 @@ test "every two operators bind as FORMAT.md says, and from the left if they're l
   }
 }
 
+test "comparisons don't chain, and division rounds toward 0" {
+  tests = `x = 500 if 20 < x < 120 { swell(1) } if 20 < x and x < 120 { swell(2) }`
+  expect heard("{tests} accent(-7 / 2, 7 % 0)") == "swell(1) accent(-3, 0)"
+}
+
 test "variables, slots and temporaries are apart" {
   expect heard(`v1 = 1 s1 = 2 t1 = 3 soft(v1 * 100 + s1 * 10 + t1 + v2)`) == "soft(123)"
 }
@@ -88,6 +93,26 @@ test "a mistake is reported where it is" {
   expect mistake_in("if (1 or 2 \{ }") == "2:12: expected `)`"
   expect mistake_in("if {"(".repeat(1000)}1{")".repeat(1000)}").ends_with("nested too deeply")
   expect mistake_in("loop \{".repeat(1000)).ends_with("this is nested too deeply")
+}
+
+test "a numbered name is never the mistake, but what follows it may be" {
+  expect mistake_in("t1 5") == "2:4: expected `=`"
+  expect mistake_in("x1 5") == "2:1: expected a statement"
+  expect mistake_in("soft(t1(3))") == "2:8: expected `)`"
+  expect mistake_in("soft(x1(3))") == "2:6: expected a value"
+}
+
+test "a label can't be a word that starts a statement" {
+  expect mistake_in(`loop: wait(1) if beat() < 3 { goto loop }`) == "2:5: expected `\{`"
+  word = each("if", "while", "do", "loop", "break", "continue", "return", "goto")
+  expect mistake_in("loop \{ {word}: wait(1) }").contains("expected")
+}
+
+test "a byte order mark is refused" {
+  expect recompile("\u{feff}routine 1 \{ }") fails scan.ParseError {
+    message: "expected `routine`",
+    ..,
+  }
 }
 
 test "a word of the pseudocode isn't a name" {
