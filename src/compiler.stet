@@ -9,10 +9,9 @@ import ./glossary { Glossary }
 import ./recompiler { Recompiled }
 import ./routine { Routine }
 
-// Each Int is a routine's number, apart from the counts.
+// Each Int is a routine's number.
 pub type Refusal =
   | no_routines
-  | loses_routines(old_count: Int, new_count: Int)
   | misnumbered(found: Int, expected: Int)
   | repeated(Int)
   | not_in_archive(Int)
@@ -23,8 +22,6 @@ Refusal is Shown {
   fn text(self) -> Text {
     match self {
       :no_routines => "there are no routines to compile"
-      :loses_routines(old_count, new_count) =>
-        "the output has {old_count} routines, and the text only {new_count}: to mend it, use --into"
       :misnumbered(found, expected) =>
         "routine {found} is where routine {expected} should be: number them 1, 2, 3 and so on"
       :repeated(number) => "routine {number} is there twice"
@@ -45,16 +42,33 @@ spec fn is_compiled(code: [u8], written: Recompiled) -> Bool {
   }
 }
 
-// Returns a new archive, to take the place of the bytes `replaced`.
-pub fn compile(text: Str, replaced: [u8] = [], her_names: Glossary = Glossary()) -> List<u8> {
-  all = read_routines(text, her_names)
+// A text that has been read, but not yet compiled. For a mend, `originals` has the crate's
+// routines.
+pub type Draft { routines: List<Recompiled>, originals: List<[u8]>? }
 
-  // This comes before the numbering is checked, since renumbering a mend would be the wrong cure.
-  if archive.stated_count(replaced) is some(count) and count > all.size {
-    fail Refusal.loses_routines(count, all.size)
-  }
+pub fn Draft.new(text: Str, crate: [u8]?, her_names: Glossary) -> Draft {
+  claim if succeeds and crate is none { result.new_count() is not none }
 
-  archive.pack(compile_in_order(all))
+  originals: List<[u8]>? = if crate is some(bytes) { archive.unpack(bytes) } else { none }
+  routines = recompiler.recompile(text, her_names)
+  if routines.is_empty() { fail Refusal.no_routines }
+  Draft { routines, originals }
+}
+
+// How many routines a new archive will have, or none for a mend.
+pub fn Draft.new_count(self) -> Size? {
+  if @originals is none { @routines.size } else { none }
+}
+
+// Returns a new archive, or the crate with each routine of the text in place of the one with its
+// number.
+pub fn Draft.compile(self) -> List<u8> {
+  claim if succeeds and @new_count() is some(count) { result.le32(4) == count }
+
+  archive.pack(match @originals {
+    some(originals) => mend(originals, @routines)
+    none => compile_in_order(@routines)
+  })
 }
 
 fn compile_in_order(all: [Recompiled]) -> List<List<u8>> {
@@ -70,11 +84,6 @@ fn compile_in_order(all: [Recompiled]) -> List<List<u8>> {
   }
 
   routines
-}
-
-// Returns the archive `crate`, with each routine of the text in place of the one with its number.
-pub fn compile_into(text: Str, crate: [u8], her_names: Glossary = Glossary()) -> List<u8> {
-  archive.pack(mend(archive.unpack(crate), read_routines(text, her_names)))
 }
 
 fn mend(originals: [[u8]], mends: [Recompiled]) -> List<List<u8>> {
@@ -114,12 +123,6 @@ fn is_unedited(written: Recompiled, original: [u8]) -> Bool {
   if recompiler.reads_alike(written.text, plain) { return true }
   her_names = glossary.guess(plain, written.text) else return false
   recompiler.reads_alike(written.text, her_names.apply(plain))
-}
-
-fn read_routines(text: Str, her_names: Glossary) -> List<Recompiled> {
-  routines = recompiler.recompile(text, her_names)
-  if routines.is_empty() { fail Refusal.no_routines }
-  routines
 }
 
 // Reads the bytes back as a player would, so that a bug here can't put a damaged routine on a roll.

@@ -5,6 +5,14 @@ import ./comparison { compare }
 import ./decompiler { decompile }
 import ./generator
 
+pub fn compile(text: Str, her_names: Glossary = Glossary()) -> List<u8> {
+  Draft(text, none, her_names).compile()
+}
+
+pub fn compile_into(text: Str, crate: [u8], her_names: Glossary = Glossary()) -> List<u8> {
+  Draft(text, crate, her_names).compile()
+}
+
 fn archive_of(source: Str) -> List<u8> {
   archive.pack(assemble(source).map(code => encoder.encode(code)))
 }

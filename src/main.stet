@@ -1,7 +1,6 @@
-// The command line. This is the only module that reads or writes anything.
+// The command line. Only this module and `output` read or write anything.
 import cli
 import error
-import file_changes { Snapshot }
 import io
 import system
 import ./archive
@@ -14,6 +13,7 @@ import ./encoder
 import ./generator
 import ./glossary { Glossary }
 import ./machine
+import ./output
 import ./recompiler
 import ./routine { Routine }
 
@@ -181,23 +181,18 @@ fn check(input: [u8], playing: Playing, pseudocode_of: fn(Routine, Int) -> Text)
 
 fn compile(file: cli.FileOrDash, compiling: Compiling, naming: Naming) -> Problems {
   // Nothing is written until the whole archive has been made.
-  claim before save_archive(_, _, _) {
-    compiler.compile returned _ or compiler.compile_into returned _
-  }
-
-  claim before write_archive(_) {
-    compiler.compile returned _ or compiler.compile_into returned _
-  }
+  claim before output.save(_, _, _) { compiler.Draft.compile returned _ }
+  claim before output.print(_) { compiler.Draft.compile returned _ }
 
   // What's replaced is never her text.
-  claim before save_archive(_, seen, _) {
+  claim before output.save(_, seen, _) {
     if seen is some(replaced) and replaced.bytes is some(held) {
       any read(_) returned text { text != held and as_text(text) called }
     }
   }
 
   // Nor, unless it's a mend, is it a crate with more routines than are saved.
-  claim before save_archive(_, seen, saved) {
+  claim before output.save(_, seen, saved) {
     if compiling.into is none and seen is some(replaced) and replaced.bytes is some(held) {
       if held.starts_with("ROLL") and held.le32(4) is some(count) {
         saved.le32(4) is some(kept) and kept >= count
@@ -205,62 +200,19 @@ fn compile(file: cli.FileOrDash, compiling: Compiling, naming: Naming) -> Proble
     }
   }
 
-  claim never uses files except [files.read, save_archive]
-  claim never uses Stdout except [save_archive, write_archive]
+  claim never uses files except [files.read, output.save]
+  claim never uses Stdout except [output.save, output.print]
 
   her_names = naming.glossary()
 
   // OUT is read first, so that another run's mend is noticed however long the input takes to come.
-  out = compiling.output?.path()
-  seen = if out is some(path) { snapshot_of(path) } else { none }
-  replaced = seen?.bytes else []
+  out = output.look_at(compiling.output?.path())
 
   input = read(file)
-  bytes = if compiling.into is some(into) {
-    crate = read(into)
-    compiler.compile_into(as_text(input), crate, her_names)
-  } else {
-    compiler.compile(as_text(input), replaced, her_names)
-  }
-
-  path = out else return write_archive(bytes)
-  if replaced == input {
-    fail error.other("the output holds the text that's being compiled, which would be lost")
-  }
-
-  save_archive(path, seen, bytes)
+  crate: List<u8>? = if compiling.into is some(into) { read(into) } else { none }
+  draft = compiler.Draft(as_text(input), crate, her_names)
+  out.replace(input, draft.new_count(), () => draft.compile())
   Problems {}
-}
-
-// Returns none for an output that has no contents to replace, such as a pipe.
-fn snapshot_of(path: Path) -> Snapshot? {
-  if io.stat(path) is some(stat) and stat.kind != :file { return none }
-  file_changes.snapshot(path)
-}
-
-// Fails with `changed` if the file no longer holds what was seen.
-fn save_archive(path: Path, seen: Snapshot?, bytes: [u8]) {
-  before = seen else return io.save_or_print(path, add => add(bytes))
-  before.replace_if_unchanged(path, bytes, mode: 0o666) catch problem {
-    // A file that's named by its descriptor, as by /dev/stdout or a link to it, can't be replaced.
-    if problem.reason is :invalid or (problem.reason is :denied and before.bytes is some([])) {
-      return io.save_or_print(path, add => add(bytes))
-    }
-
-    if problem.reason is not :changed { undo_save(path, before, bytes) }
-    fail problem
-  }
-}
-
-// A save's last step is a sync, which can fail after the file has been replaced. A compile that
-// fails has to leave every file as it was, so that's undone, unless another run has saved since.
-fn undo_save(path: Path, before: Snapshot, bytes: [u8]) {
-  now = file_changes.snapshot(path)
-  if now.bytes != bytes or now.bytes == before.bytes { return }
-  match before.bytes {
-    some(earlier) => now.replace_if_unchanged(path, earlier)
-    none => now.remove_if_unchanged(path)
-  }
 }
 
 fn assemble(input: [u8]) -> List<u8> {
@@ -279,7 +231,7 @@ fn generate(generating: Generating) -> List<u8> {
 fn read(file: cli.FileOrDash) -> List<u8> { io.reader_or_stdin(file.path()).read_all() }
 
 fn write_archive(bytes: [u8]) -> Problems {
-  io.with_stdout(add => add(bytes))
+  output.print(bytes)
   Problems {}
 }
 

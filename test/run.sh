@@ -35,6 +35,13 @@ for stream in /dev/stdout link; do
   "$PROGRAM" compile text --output "$stream" | cmp - rolls
 done
 
+# A file behind a descriptor can't be replaced, so a link to one is refused unless it's empty.
+echo kept > full
+code=0
+"$PROGRAM" compile text --output link >> full 2> err || code=$?
+[ "$code" = 2 ]
+[ "$(cat full)" = kept ]
+
 (umask 022; "$PROGRAM" compile text --output new)
 ls -l new | grep -q '^-rw-r--r--'
 
