@@ -8,6 +8,7 @@ import ./encoder
 import ./glossary { Glossary }
 import ./recompiler { Recompiled }
 import ./routine { Routine }
+import ./spelling
 
 // Each Int is a routine's number.
 pub type Refusal =
@@ -120,9 +121,9 @@ fn mend(originals: [[u8]], mends: [Recompiled]) -> List<List<u8>> {
 fn is_unedited(written: Recompiled, original: [u8]) -> Bool {
   verified = routine.verify(original) catch _ { return false }
   plain = decompiler.decompile(verified, written.number)
-  if recompiler.reads_alike(written.text, plain) { return true }
+  if spelling.reads_alike(written.text, plain) { return true }
   her_names = glossary.guess(plain, written.text) else return false
-  recompiler.reads_alike(written.text, her_names.apply(plain))
+  spelling.reads_alike(written.text, her_names.apply(plain))
 }
 
 // Reads the bytes back as a player would, so that a bug here can't put a damaged routine on a roll.

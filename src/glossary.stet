@@ -1,7 +1,6 @@
 // The restorer's own names for the roll's variables, which she gives with `--names`.
 import scan
-import ./names { is_numbered, roll_variable }
-import ./recompiler { is_name, word_bytes, words_of }
+import ./spelling { is_name, is_numbered, roll_variable, word_bytes, words_of }
 import ./variable_set { VariableSet }
 
 pub table Fault     | message: Str {

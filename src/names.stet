@@ -3,6 +3,7 @@
 // from 256 up.
 import ./bytecode { variable_count }
 import ./glossary { Glossary }
+import ./spelling { roll_variable }
 import ./variable_set { VariableSet }
 
 // `first_reads` has an offset in the text for each name that has to be set somewhere.
@@ -17,11 +18,6 @@ pub type Names {
   claim every _, variable in @others { variable >= variable_count }
 
 pub fn Names.new(her_names: Glossary) -> Names { Names { her_names } }
-
-// Whether it's the kind of name that the decompiler writes.
-pub fn is_numbered(word: Str) -> Bool {
-  word.size > 1 and word[0] is 'v' | 's' | 't' and word.bytes[1..].all(byte => byte.is_digit())
-}
 
 // Notes that the name is read at this offset, and returns its variable.
 pub fn Names.read(edit self, name: Str, at: Size) -> Size {
@@ -71,11 +67,4 @@ fn Names.variable(edit self, name: Str) -> Size {
   }
 
   @others.get_or_insert(name, variable_count + @others.size)
-}
-
-// Names go by their spelling, so `v01` isn't one of the roll's.
-pub fn roll_variable(name: Str) -> Size? {
-  digits = try name.strip_prefix("v")
-  number = try digits.parse_digits(10)
-  if number < variable_count and (digits == "0" or digits[0] != '0') { Size(number) } else { none }
 }

@@ -6,7 +6,8 @@ import ./bytecode { Instruction }
 import ./glossary { Glossary }
 import ./names { Names }
 import ./operators { Binary }
-import ./piano { Action, Sensor }
+import ./piano { Action }
+import ./spelling { comments, function_named, is_name, is_numbered, word_bytes }
 import ./variable_set { VariableSet }
 
 pub data Recompiled {
@@ -17,14 +18,7 @@ pub data Recompiled {
   clash: Text?,         // A pair such as `v1=level`, if it has both. Then it can't be compiled.
 }
 
-const comments = scan.Comments { line: "#" }
-pub const word_bytes = ascii_set_where(c => c is 'a'..='z' | '0'..='9' | '_')
 const parenthesis_or_comment = ascii_set("()#")
-
-const keywords: List<Text> = [
-  "routine", "if", "else", "while", "do", "loop", "break", "continue", "return", "goto", "and",
-  "or",
-]
 
 // A higher power binds more tightly. Each symbol comes before any that's a prefix of it.
 const infixes: List<(Text, Binary, Int)> = [
@@ -76,30 +70,6 @@ pub fn recompile(text: Str, her_names: Glossary = Glossary()) -> List<Recompiled
   routines
 }
 
-// Whether two texts are the same, apart from comments, spaces and line breaks. A space that parts
-// two words still counts, since `return v0 = 1` isn't `returnv0 = 1`.
-pub fn reads_alike(one: Str, other: Str) -> Bool {
-  var left = scan.new(one, comments), right = scan.new(other, comments)
-  loop {
-    word = left.eat_word(word_bytes)
-    if word != right.eat_word(word_bytes) { return false }
-    if word.is_empty() {
-      symbol = left.next()
-      if symbol != right.next() { return false }
-      if symbol is none { return true }
-    }
-  }
-}
-
-// Lists a text's words and numbers, apart from those in comments.
-pub fn words_of(text: Str) -> List<Str> {
-  var input = scan.new(text, comments), words = List<Str>()
-  loop {
-    word = input.eat_word(word_bytes)
-    if not word.is_empty() { words.push(word) } else if input.next() is none { return words }
-  }
-}
-
 fn Compiler.routine(edit self) -> List<Instruction> {
   @block(none)
 
@@ -139,7 +109,7 @@ fn Compiler.statement(edit self, innermost: Loop?) {
     } else if Action.from_name(word) is some(action) {
       @call(:send(action))
     } else {
-      if not (names.is_numbered(word) or (is_name(word) and @peek() == '=')) {
+      if not @takes_for_name(word, next => next == '=') {
         fail @mistake(word, "expected a statement")
       }
 
@@ -300,23 +270,13 @@ fn Compiler.operand(edit self) {
     :push(value else fail @mistake(word, "this doesn't fit in 32 bits"))
   } else if function_named(word) is some(function) {
     return @call(function)
-  } else if names.is_numbered(word) or (is_name(word) and @peek() != '(') {
+  } else if @takes_for_name(word, next => next != '(') {
     :load(@names.read(word, @input.offset() - word.size))
   } else {
     fail @mistake(word, "expected a value")
   }
 
   @code.add(instruction)
-}
-
-fn function_named(name: Str) -> Instruction? {
-  match name {
-    "abs" => :unary(:abs)
-    "is_zero" => :unary(:is_zero)
-    "min" => :binary(:min)
-    "max" => :binary(:max)
-    else => :sense(try Sensor.from_name(name))
-  }
 }
 
 fn Compiler.call(edit self, function: Instruction) {
@@ -330,12 +290,11 @@ fn Compiler.call(edit self, function: Instruction) {
   @code.add(function)
 }
 
-pub fn is_name(word: Str) -> Bool {
-  word.get(0) is some('a'..='z')
-    and word.skip(0, word_bytes) == word.size
-    and not keywords.has(word)
-    and Action.from_name(word) is none
-    and function_named(word) is none
+// Whether to take the word that was just read for a name. In `hum(1)`, it's the word that's wrong,
+// so `may_follow` has to accept what comes next. But one like `t1` can be nothing but a name, so
+// any mistake is reported after it. That also spares most of a decompiled text the look ahead.
+fn Compiler.takes_for_name(self, word: Str, may_follow: fn(u8?) -> Bool) -> Bool {
+  is_numbered(word) or (is_name(word) and may_follow(@peek()))
 }
 
 // The first byte of the next token.

@@ -3,6 +3,7 @@ import ./encoder { encode }
 import ./generator
 import ./machine
 import ./routine { verify }
+import ./spelling
 
 fn heard(body: Str) -> Text {
   instructions = recompile("routine 1 \{ {body} }")[0].instructions
@@ -153,9 +154,9 @@ test "any name that the decompiler made is a slip, if it's only renamed where it
   seed: u32,
 ) {
   text = decompile(verify(encode(generator.routine(seed, 1, 60, true))), 1)
-  words = words_of(text)
+  words = spelling.words_of(text)
   for name in Set.of(words.map(word => "{word}")) {
-    if not names.is_numbered(name) or name.starts_with("v") { continue }
+    if not spelling.is_numbered(name) or name.starts_with("v") { continue }
     is_read = words.count(word => word == name) > text.count(" {name} = ")
     if is_read {
       renamed = text.replace(" {name} = ", " better = ")
@@ -165,17 +166,4 @@ test "any name that the decompiler made is a slip, if it's only renamed where it
       }
     }
   }
-}
-
-test "texts read alike if they differ only in comments, spaces and line breaks" {
-  text = "if v0 <= -1 \{\n  return\n}\nv1 = 2"
-  expect reads_alike(text, "# é }\r\nif\tv0<=- 1\{return# no\n}v1=2 # end")
-  replacement = each("", "9", "+")
-  for index in 0..text.size {
-    if text[index].is_space() { continue }
-    changed = "{text[..index]}{replacement}{text[index + 1..]}"
-    expect not reads_alike(text, changed) and not reads_alike(changed, text)
-  }
-
-  expect not reads_alike("return v0 = 1", "returnv0 = 1")
 }
