@@ -1,4 +1,5 @@
-// The restorer's own names for the roll's variables, which she gives with `--names`.
+// The restorer's own names for the roll's variables, which she gives with `--names`. One glossary
+// serves a whole run, while each routine that's read has its own `SymbolTable`.
 import scan
 import ./spelling { is_name, is_numbered, roll_variable, word_bytes, words_of }
 import ./variable_set { VariableSet }

@@ -23,13 +23,13 @@ data Options { command: Command }
 
 type Command =
   // print an archive as pseudocode
-  | decompile(file: cli.FileOrDash, Choice, Naming)
+  | decompile(file: cli.FileOrDash, Choice, NamesOption)
   // list the commands that an archive or pseudocode sends
   | play(file: cli.FileOrDash, Playing, Choice)
   // play an archive and its pseudocode, and compare them
   | check(file: cli.FileOrDash, Playing)
   // make an archive from pseudocode
-  | compile(file: cli.FileOrDash, Compiling, Naming)
+  | compile(file: cli.FileOrDash, Compiling, NamesOption)
   // make an archive from assembly text
   | assemble(file: cli.FileOrDash)
   // make up an archive
@@ -39,7 +39,7 @@ data Choice {
   routine: Int? = none,  // handle only the routine with this number
 }
 
-data Naming {
+data NamesOption {
   names: cli.AnyText? = none,  // call variables by these names, as in v3=level,v8=bar
 }
 
@@ -61,7 +61,7 @@ data Generating {
 
 Options is cli.Cli { command as "COMMAND" }
 Choice is cli.Cli { routine as "--routine N" }
-Naming is cli.Cli { names as "--names LIST" }
+NamesOption is cli.Cli { names as "--names LIST" }
 Playing is cli.Cli { pianist as "--pianist N", steps as "--steps N" }
 Compiling is cli.Cli { into as "--into ARCHIVE", output as "--output OUT" }
 
@@ -89,7 +89,7 @@ fn Choice.insist_on(self, is_there: fn(Int) -> Bool) {
   }
 }
 
-fn Naming.glossary(self) -> Glossary {
+fn NamesOption.glossary(self) -> Glossary {
   if @names is some(list) { glossary.parse(list.text()) } else { Glossary() }
 }
 
@@ -117,8 +117,8 @@ fn for_each_routine(
   problems
 }
 
-fn decompile(file: cli.FileOrDash, choice: Choice, naming: Naming) -> Problems {
-  her_names = naming.glossary()
+fn decompile(file: cli.FileOrDash, choice: Choice, names: NamesOption) -> Problems {
+  her_names = names.glossary()
   var is_first = true
   for_each_routine(read(file), choice, (_, number, verified) => {
     if not is_first { Console.print("") }
@@ -179,7 +179,7 @@ fn check(input: [u8], playing: Playing, pseudocode_of: fn(Routine, Int) -> Text)
   found
 }
 
-fn compile(file: cli.FileOrDash, compiling: Compiling, naming: Naming) -> Problems {
+fn compile(file: cli.FileOrDash, compiling: Compiling, names: NamesOption) -> Problems {
   // Nothing is written until the whole archive has been made.
   claim before output.save(_, _, _) { compiler.Draft.compile returned _ }
   claim before output.print(_) { compiler.Draft.compile returned _ }
@@ -203,7 +203,7 @@ fn compile(file: cli.FileOrDash, compiling: Compiling, naming: Naming) -> Proble
   claim never uses files except [files.read, output.save]
   claim never uses Stdout except [output.save, output.print]
 
-  her_names = naming.glossary()
+  her_names = names.glossary()
 
   // OUT is read first, so that another run's mend is noticed however long the input takes to come.
   out = output.look_at(compiling.output?.path())
@@ -242,10 +242,10 @@ fn Command.reads_stdin_twice(self) -> Bool {
 
 fn run(command: Command) -> Problems {
   match command {
-    :decompile(file, choice, naming) => decompile(file, choice, naming)
+    :decompile(file, choice, names) => decompile(file, choice, names)
     :play(file, playing, choice) => play(read(file), playing, choice)
     :check(file, playing) => check(read(file), playing, decompiler.decompile)
-    :compile(file, compiling, naming) => compile(file, compiling, naming)
+    :compile(file, compiling, names) => compile(file, compiling, names)
     :assemble(file) => write_archive(assemble(read(file)))
     :generate(generating) => write_archive(generate(generating))
   }

@@ -4,7 +4,7 @@ import scan
 import ./builder { Builder }
 import ./bytecode { Instruction }
 import ./glossary { Glossary }
-import ./names { Names }
+import ./symbol_table { SymbolTable }
 import ./operators { Binary }
 import ./piano { Action }
 import ./spelling { comments, function_named, is_name, is_numbered, word_bytes }
@@ -43,7 +43,8 @@ const infixes: List<(Text, Binary, Int)> = [
 // The labels that `continue` and `break` go to.
 data Loop { again: Size, out: Size }
 
-type Compiler { input: scan.Scanner, code: Builder = Builder(), names: Names }
+// Reads one routine.
+type Reader { input: scan.Scanner, code: Builder = Builder(), symbols: SymbolTable }
 
 pub fn recompile(text: Str, her_names: Glossary = Glossary()) -> List<Recompiled>
     fails scan.ParseError {
@@ -53,28 +54,28 @@ pub fn recompile(text: Str, her_names: Glossary = Glossary()) -> List<Recompiled
     start = input.offset()
     if not input.eat_keyword("routine", word_bytes) { fail input.error("expected `routine`") }
     number = input.eat_word(word_bytes).to_int() else fail input.error("expected a number")
-    var compiler = Compiler { input, names: Names(her_names) }
-    instructions = compiler.routine() catch e {
+    var reader = Reader { input, symbols: SymbolTable(her_names) }
+    instructions = reader.routine() catch e {
       fail match e {
         scan.ParseError(mistake) => mistake
         builder.BadLabel(problem) => input.error_at(start, "in this routine, {problem}")
-        TooDeep(_) => compiler.input.error("this is nested too deeply")
+        TooDeep(_) => reader.input.error("this is nested too deeply")
       }
     }
 
-    input = compiler.input
-    clash = compiler.names.first_clash()
+    input = reader.input
+    clash = reader.symbols.first_clash()
     routines.push(Recompiled { number, text: input.text_since(start), instructions, listed, clash })
   }
 
   routines
 }
 
-fn Compiler.routine(edit self) -> List<Instruction> {
+fn Reader.routine(edit self) -> List<Instruction> {
   @block(none)
 
   // If she sets `v1` and reads `level`, it's the clash that she needs to hear about.
-  if @names.first_slip() is some((name, at)) and @names.first_clash() is none {
+  if @symbols.first_slip() is some((name, at)) and @symbols.first_clash() is none {
     fail @input.error_at(at, "{name} is read, but is set nowhere in its routine")
   }
 
@@ -82,14 +83,14 @@ fn Compiler.routine(edit self) -> List<Instruction> {
   @code.finish()
 }
 
-fn Compiler.block(edit self, innermost: Loop?) {
+fn Reader.block(edit self, innermost: Loop?) {
   max_depth 256  // This is far deeper than the decompiler nests.
 
   @input.expect_token("\{")
   while not @input.eat_token("}") { @statement(innermost) }
 }
 
-fn Compiler.statement(edit self, innermost: Loop?) {
+fn Reader.statement(edit self, innermost: Loop?) {
   word = @input.eat_word(word_bytes)
   match word {
     "" => fail @mistake(word, "expected a statement")
@@ -113,7 +114,7 @@ fn Compiler.statement(edit self, innermost: Loop?) {
         fail @mistake(word, "expected a statement")
       }
 
-      variable = @names.set(word)
+      variable = @symbols.set(word)
       @input.expect_token("=")
       @expression()
       @code.add(:store(variable))
@@ -121,7 +122,7 @@ fn Compiler.statement(edit self, innermost: Loop?) {
   }
 }
 
-fn Compiler.choice(edit self, innermost: Loop?) {
+fn Reader.choice(edit self, innermost: Loop?) {
   after = @code.new_label()
   loop {
     next_arm = @condition()
@@ -137,7 +138,7 @@ fn Compiler.choice(edit self, innermost: Loop?) {
   @code.place(after)
 }
 
-fn Compiler.repetition(edit self, keyword: Str) {
+fn Reader.repetition(edit self, keyword: Str) {
   top = @code.new_label()
   labels = Loop { again: @code.new_label(), out: @code.new_label() }
   @code.place(top)
@@ -158,7 +159,7 @@ fn Compiler.repetition(edit self, keyword: Str) {
 // Reads the test of an `if`, a `while` or a `do`. Its code runs on if it's true, and otherwise goes
 // to one of the labels that are returned, for the caller to place. Unlike an expression, it keeps
 // no value on the stack across a jump, which the decompiler would have to name.
-fn Compiler.condition(edit self) -> List<Size> {
+fn Reader.condition(edit self) -> List<Size> {
   if_true = @code.new_label()
   var if_false = @clause()
   loop {
@@ -174,7 +175,7 @@ fn Compiler.condition(edit self) -> List<Size> {
 }
 
 // Does the same for one of the parts that a condition joins.
-fn Compiler.clause(edit self) -> List<Size> {
+fn Reader.clause(edit self) -> List<Size> {
   max_depth 256
 
   if @is_at_inner_condition() {
@@ -191,7 +192,7 @@ fn Compiler.clause(edit self) -> List<Size> {
 }
 
 // Whether parentheses come next, with no operator after them that needs their value.
-fn Compiler.is_at_inner_condition(self) -> Bool {
+fn Reader.is_at_inner_condition(self) -> Bool {
   var ahead = @input, depth = 1
   if not ahead.eat_token("(") { return false }
   while depth > 0 {
@@ -209,7 +210,7 @@ fn Compiler.is_at_inner_condition(self) -> Bool {
   not infixes.any(infix => ahead.rest.starts_with(infix.0))
 }
 
-fn Compiler.expression(edit self) {
+fn Reader.expression(edit self) {
   @conjunction()
   done = @code.new_label()
   while @input.eat_keyword("or", word_bytes) {
@@ -220,7 +221,7 @@ fn Compiler.expression(edit self) {
   @code.place(done)
 }
 
-fn Compiler.conjunction(edit self) {
+fn Reader.conjunction(edit self) {
   @arithmetic(1)
   done = @code.new_label()
   while @input.eat_keyword("and", word_bytes) {
@@ -232,13 +233,13 @@ fn Compiler.conjunction(edit self) {
 }
 
 // Keeps the value if the jump is taken, and drops it otherwise.
-fn Compiler.short_circuit(edit self, jump: Instruction) {
+fn Reader.short_circuit(edit self, jump: Instruction) {
   @code.add(:shuffle(:dup))
   @code.add(jump)
   @code.add(:shuffle(:drop))
 }
 
-fn Compiler.arithmetic(edit self, least_power: Int) {
+fn Reader.arithmetic(edit self, least_power: Int) {
   @operand()
   while @input.skip_to_token() is not none {
     (symbol, operator, power) =
@@ -250,7 +251,7 @@ fn Compiler.arithmetic(edit self, least_power: Int) {
   }
 }
 
-fn Compiler.operand(edit self) {
+fn Reader.operand(edit self) {
   max_depth 256
 
   if @input.eat_token("(") {
@@ -271,7 +272,7 @@ fn Compiler.operand(edit self) {
   } else if function_named(word) is some(function) {
     return @call(function)
   } else if @takes_for_name(word, next => next != '(') {
-    :load(@names.read(word, @input.offset() - word.size))
+    :load(@symbols.read(word, @input.offset() - word.size))
   } else {
     fail @mistake(word, "expected a value")
   }
@@ -279,7 +280,7 @@ fn Compiler.operand(edit self) {
   @code.add(instruction)
 }
 
-fn Compiler.call(edit self, function: Instruction) {
+fn Reader.call(edit self, function: Instruction) {
   @input.expect_token("(")
   for index in 0..function.stack_effect().0 {
     if index > 0 { @input.expect_token(",") }
@@ -293,17 +294,17 @@ fn Compiler.call(edit self, function: Instruction) {
 // Whether to take the word that was just read for a name. In `hum(1)`, it's the word that's wrong,
 // so `may_follow` has to accept what comes next. But one like `t1` can be nothing but a name, so
 // any mistake is reported after it. That also spares most of a decompiled text the look ahead.
-fn Compiler.takes_for_name(self, word: Str, may_follow: fn(u8?) -> Bool) -> Bool {
+fn Reader.takes_for_name(self, word: Str, may_follow: fn(u8?) -> Bool) -> Bool {
   is_numbered(word) or (is_name(word) and may_follow(@peek()))
 }
 
 // The first byte of the next token.
-fn Compiler.peek(self) -> u8? {
+fn Reader.peek(self) -> u8? {
   var ahead = @input
   ahead.skip_to_token()
 }
 
 // Points at the word that was just read.
-fn Compiler.mistake(self, word: Str, message: Str) -> scan.ParseError {
+fn Reader.mistake(self, word: Str, message: Str) -> scan.ParseError {
   @input.error_at(@input.offset() - word.size, message)
 }

@@ -7,7 +7,7 @@ import ./spelling { roll_variable }
 import ./variable_set { VariableSet }
 
 // `first_reads` has an offset in the text for each name that has to be set somewhere.
-pub type Names {
+pub type SymbolTable {
   her_names: read Glossary,
   by_number: VariableSet = VariableSet(),  // The variables that have been written as `v3` is.
   by_name: VariableSet = VariableSet(),    // Those that have been written by her names.
@@ -17,22 +17,22 @@ pub type Names {
 }
   claim every _, variable in @others { variable >= variable_count }
 
-pub fn Names.new(her_names: Glossary) -> Names { Names { her_names } }
+pub fn SymbolTable.new(her_names: Glossary) -> SymbolTable { SymbolTable { her_names } }
 
 // Notes that the name is read at this offset, and returns its variable.
-pub fn Names.read(edit self, name: Str, at: Size) -> Size {
+pub fn SymbolTable.read(edit self, name: Str, at: Size) -> Size {
   if roll_variable(name) is none { _ = @first_reads.get_or_insert(name, at) }
   @variable(name)
 }
 
 // Notes that the name is set, and returns its variable.
-pub fn Names.set(edit self, name: Str) -> Size {
+pub fn SymbolTable.set(edit self, name: Str) -> Size {
   if roll_variable(name) is none { @assigned.add(name) }
   @variable(name)
 }
 
 // Returns the first name that's read but set nowhere, and where it's read.
-pub fn Names.first_slip(self) -> (Text, Size)? {
+pub fn SymbolTable.first_slip(self) -> (Text, Size)? {
   for name, at in @first_reads {
     if not @assigned.has(name) { return (name, at) }
   }
@@ -41,7 +41,7 @@ pub fn Names.first_slip(self) -> (Text, Size)? {
 }
 
 // Returns the first of her pairs, such as `v1=level`, whose variable has been written both ways.
-pub fn Names.first_clash(self) -> Text? {
+pub fn SymbolTable.first_clash(self) -> Text? {
   for variable, name in @her_names.names {
     if @by_number.has(u8(variable)) and @by_name.has(u8(variable)) { return "v{variable}={name}" }
   }
@@ -49,7 +49,7 @@ pub fn Names.first_clash(self) -> Text? {
   none
 }
 
-fn Names.variable(edit self, name: Str) -> Size {
+fn SymbolTable.variable(edit self, name: Str) -> Size {
   // Nothing stands for one of the roll's variables but its number and her name for it.
   claim every variable in 0..variable_count {
     (result == variable)
