@@ -1,10 +1,6 @@
 import random
 import ./machine
-import ./recompiler { recompile }
-
-fn instructions_of(body: Str) -> List<Instruction> {
-  recompile("routine 1 \{ {body} }")[0].instructions
-}
+import ./samples { instructions_of }
 
 // Whether the routine fits. If it does, it has to play as it did, with the roll's variables alone.
 fn fits(body: Str) -> Bool {

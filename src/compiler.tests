@@ -1,9 +1,8 @@
 import scan
-import ./assembler { assemble }
 import ./bytecode { Instruction }
 import ./comparison { compare }
-import ./decompiler { decompile }
 import ./generator
+import ./samples { archive_of, body_of, pseudocode_of }
 
 pub fn compile(text: Str, her_names: Glossary = Glossary()) -> List<u8> {
   Draft(text, none, her_names).compile()
@@ -13,9 +12,10 @@ pub fn compile_into(text: Str, crate: [u8], her_names: Glossary = Glossary()) ->
   Draft(text, crate, her_names).compile()
 }
 
-fn archive_of(source: Str) -> List<u8> {
-  archive.pack(assemble(source).map(code => encoder.encode(code)))
-}
+fn compile_with(list: Str, text: Str) -> List<u8> { compile(text, glossary.parse(list)) }
+
+// Returns the code of a routine that has this body.
+fn compile_body(body: Str) -> List<u8> { copy archive.unpack(compile("routine 1 \{ {body} }"))[0] }
 
 test "two routines, worked by hand" {
   expect compile(`routine 1 { v0 = 9 level = 300 fade(level, v0) } routine 2 { }`)
@@ -49,11 +49,11 @@ test "odd flow is sound once it's compiled" {
     `goto b do { x = 1 and 0 continue b: break } while x or x`,
   )
 
-  _ = routine.verify(archive.unpack(compile("routine 1 \{ {body} }"))[0])
+  _ = routine.verify(compile_body(body))
 }
 
 fn expect_round_trip(instructions: [Instruction], pianist: u32) {
-  text = decompile(routine.verify(encoder.encode(instructions)), 1)
+  text = pseudocode_of(encoder.encode(instructions))
   compiled = routine.verify(archive.unpack(compile(text))[0])
   expect compare(instructions, compiled.instructions, pianist, 1_000_000) == :same
 }
@@ -101,7 +101,7 @@ test "another routine's text is an edit" {
 
 test "a routine that wouldn't fit keeps its bytes, until it's edited" {
   crate = archive_of("routine {"beat push 1 wait ".repeat(257)} {"soft ".repeat(257)} end")
-  text = decompile(routine.verify(archive.unpack(crate)[0]), 1)
+  text = pseudocode_of(archive.unpack(crate)[0])
   expect compile_into(text, crate) == crate
   expect compile_into(text.replace("wait(1)", "wait(2)"), crate) fails Refusal.does_not_fit(1)
 }
@@ -126,7 +126,7 @@ test "an archive with broken framing can't be mended" {
 test "editing one line of a generated crate changes just that routine" (seed: u32, choice: u8) {
   set_time_limit(120s)
   routines = List.filled_by(4, i => encoder.encode(generator.routine(seed, i, 60, true)))
-  var texts = List.filled_by(4, i => decompile(routine.verify(routines[i]), i + 1))
+  var texts = List.filled_by(4, i => pseudocode_of(routines[i], i + 1))
   edited = choice % 4
   texts[edited] =
     texts[edited].replace("routine {edited + 1} \{", "routine {edited + 1} \{ soft(1)")
@@ -169,8 +169,6 @@ test "with her names, anything that no list would print is an edit" {
   expect compile_into(text, archive_of(named)) == compile(text)
 }
 
-fn compile_with(list: Str, text: Str) -> List<u8> { compile(text, her_names: glossary.parse(list)) }
-
 test "each routine may write a listed variable either way, but not both" {
   expect compile_with("v1=level", `routine 1 { level = 5 } routine 2 { soft(v1) }`)
     == archive_of("routine push 5 store v1 end routine load v1 soft end")
@@ -203,14 +201,6 @@ test "an unedited routine keeps its bytes, whatever list it's compiled with" {
     == crate
 }
 
-// Compiles a routine's body and decompiles it, on one line.
-fn after_a_mend(body: Str) -> Text {
-  crate = compile("routine 1 \{ {body} }")
-  text = decompile(routine.verify(archive.unpack(crate)[0]), 1)
-  lines = text.lines().map(line => "{line.trim()}")
-  lines[1..lines.size - 1].join(" ")
-}
-
 test "a mend keeps its `and`s, its `or`s and its `continue`" {
   body = each(
     `while lever() > 20 and loudness() < 100 { if lever() == 30 and pedal() == 0 { swell(1) } `
@@ -219,12 +209,12 @@ test "a mend keeps its `and`s, its `or`s and its `continue`" {
       + `while beat() < 9 and pedal() == 0 soft(1)`,
   )
 
-  expect after_a_mend(body) == body
+  expect body_of(compile_body(body)) == body
 }
 
 test "a ladder of joined tests comes back flat" {
   joint = each("and", "or")
   arms = List.filled_by(88, i => "if lever() == {i} {joint} pedal() == 0 \{ swell({i}) }")
   body = arms.join(" else ") + each("", " wait(1)")
-  expect after_a_mend(body) == body
+  expect body_of(compile_body(body)) == body
 }

@@ -3,12 +3,11 @@ import random
 import ./bytecode { Instruction, Shuffle }
 import ./comparison { compare }
 import ./encoder { encode }
-import ./generator
 import ./operators { Binary, Unary }
 import ./piano { Action, Sensor }
 import ./recompiler { recompile }
 import ./routine { verify }
-import ./samples { routine_of }
+import ./samples { generated, routine_of }
 
 // Compares both ways, so that pseudocode can't play on where the bytecode loops in silence.
 fn expect_same_commands(original: Routine, pianist: u32, steps: u32) {
@@ -18,7 +17,7 @@ fn expect_same_commands(original: Routine, pianist: u32, steps: u32) {
 }
 
 test "generated routines" (seed: u32, may_tangle: Bool) {
-  expect_same_commands(verify(encode(generator.routine(seed, 1, 100, may_tangle))), seed, 20_000)
+  expect_same_commands(verify(generated(seed, 100, may_tangle)), seed, 20_000)
 }
 
 type Small = Size where it < 3
@@ -143,7 +142,7 @@ test "ten thousand busy flows" {
 }
 
 test "a damaged routine is refused, or else decompiled faithfully" (seed: u32, at: u16, byte: u8) {
-  var bytes = encode(generator.routine(seed, 1, 30, true))
+  var bytes = generated(seed, 30, true)
   bytes[Int(at) % bytes.size] = byte
   damaged = verify(bytes) catch _ { return }
   expect_same_commands(damaged, seed, 2000)

@@ -1,5 +1,5 @@
 import ./bytecode { Instruction }
-import ./recompiler { recompile }
+import ./samples { instructions_of }
 
 const a: Expression = :read(:variable(0))
 
@@ -45,8 +45,7 @@ test "every operator inside every other reads back as it was" {
     outers = Unary.all.map(operator => Expression.unary(operator, inner))
       + Binary.all.flat_map(operator => [op(operator, inner, a), op(operator, a, inner)])
     for outer in outers {
-      expect recompile("routine 1 \{ soft({outer}) }")[0].instructions
-        == postfix(outer) + [:send(:soft), :end]
+      expect instructions_of("soft({outer})") == postfix(outer) + [:send(:soft), :end]
     }
   }
 }

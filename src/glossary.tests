@@ -2,12 +2,11 @@ import random
 import ./comparison { compare }
 import ./compiler { compile, compile_into }
 import ./archive
-import ./decompiler { decompile }
 import ./encoder { encode }
 import ./generator
 import ./recompiler { recompile }
 import ./routine { verify }
-import ./samples { routine_of }
+import ./samples { assembled, generated, pseudocode_of }
 
 test "pairs come in any order, and a name may look like something else" {
   expect parse("v255=held_2,v0=v,v30=t1x,v3=at_10,v8=tempos").names
@@ -61,7 +60,7 @@ test "a named variable that's never set starts at 0, in so many words" {
   // The store to v8 can't be reached, v5 is dropped, v4 isn't named, and v2 is set after it's read.
   source = "a: load v8 load v3 eq jump_if_zero z load v4 load v2 add store v2 load v5 drop jump a "
     + "z: load v8 soft end push 1 store v8 end"
-  plain = decompile(routine_of(source), 1)
+  plain = pseudocode_of(assembled(source))
   expect parse("v8=bar,v5=spare,v3=level,v2=total").apply(plain) == """
     routine 1 \{
       level = 0
@@ -87,7 +86,7 @@ fn random_list(seed: u32) -> Text {
 test "with her names, a routine plays and compiles as the roll does" (seed: u32, size: u8) {
   set_time_limit(120s)
   original = generator.routine(seed, 1, size, true)
-  text = parse(random_list(seed)).apply(decompile(verify(encode(original)), 1))
+  text = parse(random_list(seed)).apply(pseudocode_of(encode(original)))
   expect compare(original, recompile(text)[0].instructions, seed, 1_000_000) == :same
   compiled = verify(archive.unpack(compile(text))[0])
   expect compare(original, compiled.instructions, seed, 1_000_000) == :same
@@ -95,9 +94,9 @@ test "with her names, a routine plays and compiles as the roll does" (seed: u32,
 
 test "with her names, a routine keeps its bytes until it's edited" (seed: u32, size: u8) {
   set_time_limit(120s)
-  code = encode(generator.routine(seed, 1, size, true))
+  code = generated(seed, size, true)
   crate = archive.pack([code])
-  text = parse(random_list(seed)).apply(decompile(verify(code), 1))
+  text = parse(random_list(seed)).apply(pseudocode_of(code))
   expect compile_into(text, crate) == crate
   edited = text.replace("routine 1 \{", "routine 1 \{ soft(1)")
   expect compile_into(edited, crate) == compile(edited)

@@ -4,6 +4,7 @@ import server/scenarios {
   start_command, write_file,
 }
 import ./piano { Piano }
+import ./samples
 
 // Runs a test's commands on a machine where the file `rolls` has these routines.
 fn with_rolls(source: Str, scene: fn()) {
@@ -92,7 +93,7 @@ test "a routine gets a million steps by default" with scenarios {
 
 test "of the generated routines, every fourth may be tangled" {
   for index, code in archive.unpack(generate(Generating { routines: 8, size: 2000 })) {
-    expect decompiler.decompile(routine.verify(code), 1).contains("goto") == (index % 4 == 3)
+    expect samples.pseudocode_of(code).contains("goto") == (index % 4 == 3)
   }
 }
 

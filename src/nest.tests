@@ -1,14 +1,6 @@
-import ./decompiler { decompile }
-import ./encoder { encode }
-import ./generator
-import ./routine { verify }
-import ./samples { routine_of }
+import ./samples { assembled, body_of, generated, pseudocode_of }
 
-// Returns the routine's body on one line.
-fn nested(source: Str) -> Text {
-  lines = decompile(routine_of(source), 1).lines().map(line => "{line.trim()}")
-  lines[1..lines.size - 1].join(" ")
-}
+fn nested(source: Str) -> Text { body_of(assembled(source)) }
 
 test "if, and if with else" {
   expect nested("load v0 jump_if_zero a push 1 soft a: push 2 soft end")
@@ -33,14 +25,14 @@ test "a ladder of tests is flat, whichever way it jumps" {
 
 test "a long run of early returns doesn't creep to the right" {
   source = List.filled_by(100, i => "load v{i} jump_if_zero out beat wait ").join("")
-  text = decompile(routine_of("{source} out: end"), 1)
+  text = pseudocode_of(assembled("{source} out: end"))
   expect not text.contains("goto") and not text.contains(" ".repeat(14))
 }
 
 test "nor does one where only some of the returns do any work first" {
   source =
     List.filled_by(100, i => "beat jump_if_zero out pedal jump_if_zero a{i} beat soft end a{i}: ")
-  text = decompile(routine_of("{source.join("")} out: end"), 1)
+  text = pseudocode_of(assembled("{source.join("")} out: end"))
   expect not text.contains("goto") and not text.contains(" ".repeat(14))
 }
 
@@ -52,7 +44,7 @@ test "a cycle with two entries keeps its jumps" {
 fn nested_ifs(levels: Int) -> Text {
   opening = List.filled_by(levels, i => "lever jump_if_zero a{i} beat wait ").join("")
   closing = List.filled_by(levels, i => "a{levels - 1 - i}: beat soft ").join("")
-  decompile(routine_of("{opening} {closing} end"), 1)
+  pseudocode_of(assembled("{opening} {closing} end"))
 }
 
 test "flow that's too deep keeps its jumps" {
@@ -94,7 +86,7 @@ test "leaving two loops at once is a goto" {
 }
 
 test "code that was compiled from nested flow needs no goto" (seed: u32) {
-  expect not decompile(verify(encode(generator.routine(seed, 1, 200, false))), 1).contains("goto")
+  expect not pseudocode_of(generated(seed, 200, false)).contains("goto")
 }
 
 test "work that's done before a return stays inside two loops" {

@@ -1,21 +1,10 @@
-import ./decompiler { decompile }
-import ./encoder { encode }
-import ./generator
-import ./machine
-import ./routine { verify }
+import ./samples { generated, hear_pseudocode, instructions_of, pseudocode_of }
 import ./spelling
 
-fn heard(body: Str) -> Text {
-  instructions = recompile("routine 1 \{ {body} }")[0].instructions
-  performance = machine.play(instructions, 1, machine.Limits { steps: 1000 })
-  expect performance.has_ended
-  performance.commands.map(command => "{command}").join(" ")
-}
-
 test "operators bind as usual" {
-  expect heard(`fade(10 - 3 - 2 * 2, (1 << 4) >= 16) soft(-2147483648) soft(-(-7) % 4)`)
+  expect hear_pseudocode(`fade(10 - 3 - 2 * 2, (1 << 4) >= 16) soft(-2147483648) soft(-(-7) % 4)`)
     == "fade(3, 1) soft(-2147483648) soft(3)"
-  expect heard(`accent(1 or 0 and 0, (1 or 0) and 0) soft(min(abs(-70), loudness()))`)
+  expect hear_pseudocode(`accent(1 or 0 and 0, (1 or 0) and 0) soft(min(abs(-70), loudness()))`)
     == "accent(1, 0) soft(64)"
 }
 
@@ -32,36 +21,39 @@ test "every two operators bind as FORMAT.md says, and from the left if they're l
         "(v0 {first} v1) {second} v2"
       }
 
-      expect recompile("routine 1 \{ soft(v0 {first} v1 {second} v2) }")[0].instructions
-        == recompile("routine 1 \{ soft({grouped}) }")[0].instructions
+      expect instructions_of("soft(v0 {first} v1 {second} v2)")
+        == instructions_of("soft({grouped})")
     }
   }
 }
 
 test "comparisons don't chain, and division rounds toward 0" {
   tests = `x = 500 if 20 < x < 120 { swell(1) } if 20 < x and x < 120 { swell(2) }`
-  expect heard("{tests} accent(-7 / 2, 7 % 0)") == "swell(1) accent(-3, 0)"
+  expect hear_pseudocode("{tests} accent(-7 / 2, 7 % 0)") == "swell(1) accent(-3, 0)"
 }
 
 test "variables, slots and temporaries are apart" {
-  expect heard(`v1 = 1 s1 = 2 t1 = 3 soft(v1 * 100 + s1 * 10 + t1 + v2)`) == "soft(123)"
+  expect hear_pseudocode(`v1 = 1 s1 = 2 t1 = 3 soft(v1 * 100 + s1 * 10 + t1 + v2)`) == "soft(123)"
 }
 
 test "a name of her own starts at 0, and may begin with a word of the pseudocode" {
   name = each("x", "v", "t_1", "first_beat", "order", "android", "else2", "do_", "at_17", "end")
-  expect heard("if 1 \{ soft({name}) } {name} = 2 {name} = {name} + 1 soft({name})")
+  expect hear_pseudocode("if 1 \{ soft({name}) } {name} = 2 {name} = {name} + 1 soft({name})")
     == "soft(0) soft(3)"
 }
 
 test "conditionals and loops" {
   choice = `if v0 == 0 { soft(0) } else if v0 == 1 { wait(1) } else { tempo(2) }`
-  expect heard("while v0 < 3 \{ {choice} v0 = v0 + 1 }") == "soft(0) wait(1) tempo(2)"
-  expect heard(`do { v0 = v0 + 1 if v0 >= 2 { continue } soft(v0) } while v0 < 3`) == "soft(1)"
-  expect heard(`loop { loop { break } soft(1) break } soft(2) return soft(3)`) == "soft(1) soft(2)"
+  expect hear_pseudocode("while v0 < 3 \{ {choice} v0 = v0 + 1 }") == "soft(0) wait(1) tempo(2)"
+  expect hear_pseudocode(`do { v0 = v0 + 1 if v0 >= 2 { continue } soft(v0) } while v0 < 3`)
+    == "soft(1)"
+  expect hear_pseudocode(`loop { loop { break } soft(1) break } soft(2) return soft(3)`)
+    == "soft(1) soft(2)"
 }
 
 test "as values, `and` and `or` give one of their sides, even inside a test" {
-  expect heard(`accent(3 and 5, 3 or 5) accent(0 and 5, 0 or 5)`) == "accent(5, 3) accent(0, 5)"
+  expect hear_pseudocode(`accent(3 and 5, 3 or 5) accent(0 and 5, 0 or 5)`)
+    == "accent(5, 3) accent(0, 5)"
   truth = each(
     "(3 and 5) == 5",
     "3 == (3 or 5)",
@@ -70,11 +62,12 @@ test "as values, `and` and `or` give one of their sides, even inside a test" {
     "(3 # é )\n and 5) # (\n == 5",
   )
 
-  expect heard("if {truth} \{ soft(1) } if 0 or ({truth}) \{ soft(2) }") == "soft(1) soft(2)"
+  expect hear_pseudocode("if {truth} \{ soft(1) } if 0 or ({truth}) \{ soft(2) }")
+    == "soft(1) soft(2)"
 }
 
 test "a goto may enter a loop" {
-  expect heard(`goto b while v0 < 2 { soft(v0) b: v0 = v0 + 1 }`) == "soft(1)"
+  expect hear_pseudocode(`goto b while v0 < 2 { soft(v0) b: v0 = v0 + 1 }`) == "soft(1)"
 }
 
 fn mistake_in(body: Str) -> Text {
@@ -148,12 +141,12 @@ test "a name that's read, but set nowhere in its routine, is a slip" {
   expect mistake_in("{name} = 1 } routine 2 \{\nswell({name})").starts_with("3:7: {name} is read")
 }
 
-test "v0 to v255 needn't be set" { expect heard("soft(v{each(0..256)})") == "soft(0)" }
+test "v0 to v255 needn't be set" { expect hear_pseudocode("soft(v{each(0..256)})") == "soft(0)" }
 
 test "any name that the decompiler made is a slip, if it's only renamed where it's set" (
   seed: u32,
 ) {
-  text = decompile(verify(encode(generator.routine(seed, 1, 60, true))), 1)
+  text = pseudocode_of(generated(seed, 60, true))
   words = spelling.words_of(text)
   for name in Set.of(words.map(word => "{word}")) {
     if not spelling.is_numbered(name) or name.starts_with("v") { continue }

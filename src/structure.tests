@@ -8,6 +8,7 @@ import ./decompiler { decompile }
 import ./encoder { encode }
 import ./recompiler { recompile }
 import ./routine { verify }
+import ./samples { instructions_of, pseudocode_of }
 
 // The jumps that a block may end with, apart from `return`.
 data Jumps { may_break: Bool = false, may_continue: Bool = false, is_in_do: Bool = false }
@@ -85,11 +86,12 @@ fn Author.body(edit self, levels: Int, jumps: Jumps) -> Text {
   body
 }
 
-fn expect_no_goto(source: Str) {
-  original = verify(encode(recompile("routine 1 \{ {source} }")[0].instructions))
+// Compiles and decompiles a routine, and expects no `goto`, no added name and the same commands.
+fn expect_clean_round_trip(body: Str) {
+  original = verify(encode(instructions_of(body)))
   text = decompile(original, 1)
   expect not text.contains("goto")
-  expect not text.contains(" = ")  // Nor is a name added.
+  expect not text.contains(" = ")
 
   recovered = recompile(text)[0].instructions
   expect compare(original.instructions, recovered, 1, 500) != :different
@@ -98,7 +100,7 @@ fn expect_no_goto(source: Str) {
 test "nested flow comes back nested" {
   set_time_limit(120s)
   var author = Author { rng: random.new(1) }
-  for _ in 0..20_000 { expect_no_goto(author.statements(4, Jumps {})) }
+  for _ in 0..20_000 { expect_clean_round_trip(author.statements(4, Jumps {})) }
 }
 
 test "nested flow comes back nested from inside an endless loop" {
@@ -106,7 +108,7 @@ test "nested flow comes back nested from inside an endless loop" {
   var author = Author { rng: random.new(2) }
   for _ in 0..5000 {
     body = author.statements(3, Jumps { may_continue: true })
-    expect_no_goto("loop \{ {author.command()} {body} }")
+    expect_clean_round_trip("loop \{ {author.command()} {body} }")
   }
 }
 
@@ -114,9 +116,9 @@ test "flat flow never gets too deep to nest, however long it goes on" {
   set_time_limit(120s)
   var author = Author { rng: random.new(3) }
   for _ in 0..500 {
-    expect_no_goto("{author.statements(1, Jumps {})} ".repeat(70))
+    expect_clean_round_trip("{author.statements(1, Jumps {})} ".repeat(70))
     body = author.statements(1, Jumps { may_break: true, may_continue: true })
-    expect_no_goto("while {author.test()} \{ {"{body} ".repeat(70)} }")
+    expect_clean_round_trip("while {author.test()} \{ {"{body} ".repeat(70)} }")
   }
 }
 
@@ -125,7 +127,7 @@ test "nested flow comes back nested when its tests have `and` and `or`" {
   var author = Author { rng: random.new(4) }
   for round in 0..4000 {
     author.comparisons = 2 + round % 4
-    expect_no_goto(author.statements(4, Jumps {}))
+    expect_clean_round_trip(author.statements(4, Jumps {}))
   }
 }
 
@@ -149,7 +151,7 @@ test "up to 32 comparisons come back as one test, which is true when their value
     as_value = recompile(source.replace("?", "({joined}) != 0"))[0].instructions
     expect compare(as_value, as_test, u32(round), 2000) == :same_so_far
 
-    text = decompile(verify(encode(as_test)), 1)
+    text = pseudocode_of(encode(as_test))
     expect text.lines().any(line => line.count("lever()") == count)
     expect not text.contains("goto") and not text.contains(" = ")
   }
