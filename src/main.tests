@@ -4,15 +4,21 @@ import server/scenarios {
   start_command, write_file,
 }
 import ./piano { Piano }
-import ./samples
+import ./samples { archive_of, pseudocode_of }
 
-// Runs a test's commands on a machine where the file `rolls` has these routines.
-fn with_rolls(source: Str, scene: fn()) {
-  scenarios.run(main, autostart: false, () => {
-    write_file("rolls", assemble(source))
+// Runs a test's commands on a machine that starts with no files.
+pub fn with_no_files(scene: fn()) { scenarios.run(main, autostart: false, () => scene()) }
+
+// Runs them on one where the file `rolls` has these routines.
+pub fn with_rolls(source: Str, scene: fn()) {
+  with_no_files(() => {
+    write_file("rolls", archive_of(source))
     scene()
   })
 }
+
+// The result of a command that succeeds, and prints these bytes.
+pub fn printing(bytes: [u8]) -> CommandResult { CommandResult { stdout: as_text(bytes) } }
 
 test "decompile prints each routine that isn't refused" with scenarios {
   with_rolls("routine push 9 swell end routine push 1 routine a: beat wait jump a", () => {
@@ -62,7 +68,7 @@ fn check_with_a_slip() -> u8 {
 test "check reports each routine whose pseudocode differs, and doesn't count it" with scenarios {
   scenarios.run(check_with_a_slip, autostart: false, () => {
     differing = "routine beat sustain end routine a: beat sustain jump a"
-    write_file("rolls", assemble("{differing} routine beat soft end"))
+    write_file("rolls", archive_of("{differing} routine beat soft end"))
     expect run_command("--steps 50") == CommandResult {
       exit_code: 1,
       stdout: "the same to the end: 1\n",
@@ -77,7 +83,7 @@ test "check follows the path that the chosen pianist takes" with scenarios {
     lever = Piano(3).sense(:lever)
     write_file(
       "rolls",
-      assemble("routine lever push {lever} eq jump_if_zero z beat sustain z: end"),
+      archive_of("routine lever push {lever} eq jump_if_zero z beat sustain z: end"),
     )
     expect run_command("--pianist 3").exit_code == 1
     expect run_command("").exit_code == 0
@@ -93,7 +99,7 @@ test "a routine gets a million steps by default" with scenarios {
 
 test "of the generated routines, every fourth may be tangled" {
   for index, code in archive.unpack(generate(Generating { routines: 8, size: 2000 })) {
-    expect samples.pseudocode_of(code).contains("goto") == (index % 4 == 3)
+    expect pseudocode_of(code).contains("goto") == (index % 4 == 3)
   }
 }
 
@@ -142,7 +148,7 @@ test "--routine says if an archive has no such routine" with scenarios {
 }
 
 test "in pseudocode, --routine goes by the numbers that are written" with scenarios {
-  scenarios.run(main, autostart: false, () => {
+  with_no_files(() => {
     text = `routine 7 { loop { } } routine 5 { soft(5) }`
     expect run_command("play - --routine 5", input: text)
       == CommandResult { stdout: "routine 5\n  soft(5)\n" }
@@ -175,7 +181,7 @@ test "a reader that goes away ends the tool with 141" with scenarios {
 }
 
 test "compile writes an archive that plays as its pseudocode does" with scenarios {
-  with_rolls("", () => {
+  with_no_files(() => {
     steps = List.filled_by(300, i => {
       "t{i + 1} = total + {i + 1} total = t{i + 1} * t{i + 1} % 101\n"
     })
@@ -210,11 +216,11 @@ test "compile writes an archive that plays as its pseudocode does" with scenario
 }
 
 test "compile prints its archive" with scenarios {
-  with_rolls("", () => {
-    expected = assemble("routine push 9 swell end")
+  with_no_files(() => {
+    expected = archive_of("routine push 9 swell end")
     write_file("text", `routine 1 { swell(9) }`)
     printed = run_command(each("compile text", "compile text --output -"))
-    expect printed == CommandResult { stdout: as_text(expected) }
+    expect printed == printing(expected)
   })
 }
 
@@ -226,7 +232,7 @@ test "a forgotten --into doesn't wipe the crate, whichever routine is mended" wi
       stderr: "pianola: the output has 2 routines, and the text only 1: to mend it, use --into\n",
     }
 
-    expect read_file_bytes("rolls") == assemble("routine end routine end")
+    expect read_file_bytes("rolls") == archive_of("routine end routine end")
   })
 }
 
@@ -250,9 +256,9 @@ test "OUT is replaced unless that loses routines or the text, wherever they come
 
     // What OUT holds, and whether it's replaced without --into and with it.
     (held, by_new, by_mend): (List<u8>, Bool, Bool) = each(
-      (assemble("routine end"), true, true),
-      (assemble("routine end routine end"), true, true),
-      (assemble("routine end routine end routine end"), false, true),
+      (archive_of("routine end"), true, true),
+      (archive_of("routine end routine end"), true, true),
+      (archive_of("routine end routine end routine end"), false, true),
       (concat(["ROLL", [0, 1, 0, 0]]), false, true),
       (concat(["ROLL", [255, 255, 255, 255, 7]]), false, true),
       (concat(["ROLL", [3, 0, 0]]), true, true),
@@ -266,7 +272,7 @@ test "OUT is replaced unless that loses routines or the text, wherever they come
     write_file("out", held)
     (into, is_replaced) = each(("", by_new), ("--into rolls", by_mend))
     ran = run_command("compile {each("text", "-")} {into} --output out", input: text)
-    expected = if is_replaced { assemble("routine end routine push 2 soft end") } else { held }
+    expected = if is_replaced { archive_of("routine end routine push 2 soft end") } else { held }
     expect read_file_bytes("out") == expected
     expect ran.stdout == "" and ran.exit_code == Int(not is_replaced)
   })
@@ -289,12 +295,12 @@ test "a refused compile says why, and writes nothing" with scenarios {
 
     expect run_command("compile - {each("", "--output rolls", "--output new")}", input: text)
       == CommandResult { exit_code: 1, stderr: "pianola: {reason}\n" }
-    expect read_file_bytes("rolls") == assemble("routine end") and read_file_bytes("new") is none
+    expect read_file_bytes("rolls") == archive_of("routine end") and read_file_bytes("new") is none
   })
 }
 
 test "a rename that misses one place is refused" with scenarios {
-  with_rolls("", () => {
+  with_no_files(() => {
     text = "routine 1 \{\n  lift = lever() / 8\n  swell(lift + v7)\n"
       + "  if t1 > 10 \{\n    sustain(127)\n  }\n}\n"
     expect run_command("{each("compile", "play")} -", input: text) == CommandResult {
@@ -305,7 +311,7 @@ test "a rename that misses one place is refused" with scenarios {
 }
 
 test "compile exits with 2 for a file that it can't read or write" with scenarios {
-  with_rolls("", () => {
+  with_no_files(() => {
     expect run_command("compile x")
       == CommandResult { exit_code: 2, stderr: "pianola: \"x\": no such file or folder\n" }
     expect run_command("compile - --output x/y", input: `routine 1 { }`)
@@ -326,7 +332,7 @@ test "if the disk fails, compile's exit code says whether OUT was replaced" with
     main_host().edit_disk(disk => disk.failing_changes = [changes])
     exit_code = run_command("compile - --output {out}", input: `routine 1 { swell(9) }`).exit_code
     if exit_code == 0 {
-      expect read_file_bytes(out) == assemble("routine push 9 swell end")
+      expect read_file_bytes(out) == archive_of("routine push 9 swell end")
     } else {
       expect exit_code == 2 and read_file_bytes(out) == before
     }
@@ -344,7 +350,7 @@ fn sample_crate() -> List<u8> {
 }
 
 test "a crate is mended in place, and its other damage isn't reported" with scenarios {
-  with_rolls("", () => {
+  with_no_files(() => {
     write_file("crate", sample_crate())
     write_file("mend", `routine 4 { depth = 30 soft(depth) } routine 1 { swell(90) wait(4) }`)
     expect run_command("compile mend --into crate --output crate") == CommandResult {}
@@ -357,12 +363,12 @@ test "a crate is mended in place, and its other damage isn't reported" with scen
 }
 
 test "a crate with nothing to mend comes out as it went in" with scenarios {
-  with_rolls("", () => {
+  with_no_files(() => {
     text = "# nothing to mend here\nroutine 1 \{ swell(120) wait( 4 ) }\n\n"
       + "routine 3 \{\n    v3=7  # the depth\n\n    sustain(v3)\n}\n"
     write_file("crate", sample_crate())
     write_file("mend", text)
-    expected = CommandResult { stdout: as_text(sample_crate()) }
+    expected = printing(sample_crate())
     expect run_command("compile - --into crate", input: text) == expected
     expect run_command("compile mend --into -", input: sample_crate()) == expected
   })
@@ -373,12 +379,12 @@ test "a mend that's refused halfway leaves the crate as it was" with scenarios {
     text = `routine 1 { soft(1) } routine 2 { }`
     expect run_command("compile - --into rolls --output rolls", input: text)
       == CommandResult { exit_code: 1, stderr: "pianola: the archive has no routine 2\n" }
-    expect read_file_bytes("rolls") == assemble("routine end")
+    expect read_file_bytes("rolls") == archive_of("routine end")
   })
 }
 
 test "an ARCHIVE that can't be read is exit 2, whatever the text is" with scenarios {
-  with_rolls("", () => {
+  with_no_files(() => {
     expect run_command("compile - --into x", input: [0xff])
       == CommandResult { exit_code: 2, stderr: "pianola: \"x\": no such file or folder\n" }
     both = run_command("compile - --into -", input: `routine 1 { }`)
@@ -398,7 +404,7 @@ test "any two compiles to one file end as if they had taken turns" with scenario
     write_file("one", `routine 1 { swell(1) }`)
     write_file("two", `routine 2 { swell(2) }`)
     write_file("both", `routine 1 { soft(1) } routine 2 { soft(2) }`)
-    write_file("spare", assemble("routine beat wait end routine beat wait end"))
+    write_file("spare", archive_of("routine beat wait end routine beat wait end"))
     out = each("rolls", "new")
     first = each("one --into {out}", "one --into spare", "both")
     second = each("two --into ./{out}", "two --into spare", "both")
@@ -414,7 +420,7 @@ test "a run that's waiting for its input neither blocks a mend nor undoes it" wi
     write_file("one", text)
     (sources, input) = each(
       ("- --into rolls", copy text.bytes),
-      ("one --into -", assemble("routine end routine end")),
+      ("one --into -", archive_of("routine end routine end")),
     )
     waiting = start_command("compile {sources} --output rolls")
     expect waiting.wait_for_exit(1s) is none
@@ -424,7 +430,7 @@ test "a run that's waiting for its input neither blocks a mend nor undoes it" wi
     waiting.type_bytes(input)
     waiting.close_input()
     expect waiting.wait_for_exit(1m) == 2 and waiting.stderr().contains("has changed")
-    expect read_file_bytes("rolls") == assemble("routine end routine push 2 swell end")
+    expect read_file_bytes("rolls") == archive_of("routine end routine push 2 swell end")
   })
 }
 
@@ -519,7 +525,7 @@ test "a wrong LIST is a wrong command line, whatever FILE is" with scenarios {
 }
 
 test "after a mend with --names, her names are on the same values" with scenarios {
-  with_rolls("", () => {
+  with_no_files(() => {
     original = `routine 1 { v1 = 40 v0 = 0 while v0 < 4 { swell(v1) v0 = v0 + 1 } } `
       + `routine 2 { v1 = 7 sustain(v1) }`
     expect run_command("compile - --output rolls", input: original) == CommandResult {}
@@ -570,7 +576,7 @@ test "a listed variable holds just what she put in it" (all_uses: [Use; 6], orde
 }
 
 test "a routine that has both a variable and her name for it is refused" with scenarios {
-  with_rolls("", () => {
+  with_no_files(() => {
     text = `routine 1 { level = 50 v1 = 8 fade(level, v1) }`
     expect run_command("compile - --names v0=bar,v1=level", input: text) == CommandResult {
       exit_code: 1,
@@ -580,14 +586,14 @@ test "a routine that has both a variable and her name for it is refused" with sc
 }
 
 test "assemble prints an archive, and allows spellings that pseudocode doesn't" with scenarios {
-  scenarios.run(main, autostart: false, () => {
+  with_no_files(() => {
     source = "routine  # counts down\n  push 2 store v01\nloop:\n"
       + "  load v1 wait load v1 push 1 sub dup store v1 jump_unless_zero loop\n  end\n"
     expected = archive.pack([
       [0x08, 2, 0x0b, 1, 0x0a, 1, 0x66, 0x0a, 1, 0x08, 1, 0x31, 0x10, 0x0b, 1, 0x03, 4, 0, 0, 0, 0],
     ])
 
-    expect run_command("assemble -", input: source) == CommandResult { stdout: as_text(expected) }
+    expect run_command("assemble -", input: source) == printing(expected)
   })
 }
 
@@ -603,10 +609,10 @@ test "check still counts the other routines when one is refused" with scenarios 
 }
 
 test "decompile saves a value before its variable or its sensor changes" with scenarios {
-  scenarios.run(main, autostart: false, () => {
+  with_no_files(() => {
     source = "routine push 7 store v0 load v0 push 5 store v0 load v0 fade end "
       + "routine loudness push 9 swell swell end"
-    expect run_command("decompile -", input: assemble(source)) == CommandResult {
+    expect run_command("decompile -", input: archive_of(source)) == CommandResult {
       stdout: "routine 1 \{\n  v0 = 7\n  t1 = v0\n  v0 = 5\n  fade(t1, v0)\n}\n\n"
         + "routine 2 \{\n  t1 = loudness()\n  swell(9)\n  swell(t1)\n}\n",
     }
@@ -624,9 +630,8 @@ test "a routine that's stopped doesn't stop the others" with scenarios {
 }
 
 test "generate can make an archive of no routines" with scenarios {
-  scenarios.run(main, autostart: false, () => {
-    expect run_command("generate --routines 0")
-      == CommandResult { stdout: as_text(concat(["ROLL", [0, 0, 0, 0]])) }
+  with_no_files(() => {
+    expect run_command("generate --routines 0") == printing(concat(["ROLL", [0, 0, 0, 0]]))
   })
 }
 
