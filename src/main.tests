@@ -1,4 +1,5 @@
-// These tests run the real main on a simulated machine.
+// These tests run the real main on a simulated machine. So do those in src/compile_command.tests,
+// src/output.tests and src/names_option.tests, by the helpers here.
 import server/scenarios { CommandResult, read_file_bytes, run_command, start_command, write_file }
 import ./piano { Piano }
 import ./samples { archive_of, pseudocode_of }
@@ -17,6 +18,20 @@ pub fn with_rolls(source: Str, scene: fn()) {
 // The result of a command that succeeds, and prints these bytes.
 pub fn printing(bytes: [u8]) -> CommandResult { CommandResult { stdout: as_text(bytes) } }
 
+// The command `check`, with a decompiler that gets one of the piano's commands wrong.
+fn check_with_a_slip() -> u8 {
+  playing = cli.read<Playing>("check") catch e { return cli.report(e) }
+  problems = check(io.read("rolls"), playing, (verified, number) => {
+    decompiler.decompile(verified, number).replace("sustain(", "soft(")
+  }) catch _ {
+    return 2
+  }
+
+  problems.exit_code()
+}
+
+// decompile
+
 test "decompile prints each routine that isn't refused" with scenarios {
   with_rolls("routine push 9 swell end routine push 1 routine a: beat wait jump a", () => {
     expect run_command("decompile rolls") == CommandResult {
@@ -26,6 +41,19 @@ test "decompile prints each routine that isn't refused" with scenarios {
     }
   })
 }
+
+test "decompile saves a value before its variable or its sensor changes" with scenarios {
+  with_no_files(() => {
+    source = "routine push 7 store v0 load v0 push 5 store v0 load v0 fade end "
+      + "routine loudness push 9 swell swell end"
+    expect run_command("decompile -", input: archive_of(source)) == CommandResult {
+      stdout: "routine 1 \{\n  v0 = 7\n  t1 = v0\n  v0 = 5\n  fade(t1, v0)\n}\n\n"
+        + "routine 2 \{\n  t1 = loudness()\n  swell(9)\n  swell(t1)\n}\n",
+    }
+  })
+}
+
+// play
 
 test "play lists each routine's commands" with scenarios {
   with_rolls("routine push 9 swell end routine loudness push 2 fade end", () => {
@@ -43,6 +71,38 @@ test "pseudocode plays as its archive does" with scenarios {
   })
 }
 
+test "play says when it stops a routine that hasn't ended" with scenarios {
+  with_rolls("routine a: push 1 wait jump a", () => {
+    expect run_command("play rolls --steps 5") == CommandResult {
+      exit_code: 1,
+      stdout: "routine 1\n  wait(1)\n  wait(1)\n",
+      stderr: "pianola: routine 1: still playing after 5 steps\n",
+    }
+  })
+}
+
+test "a routine that's stopped doesn't stop the others" with scenarios {
+  with_rolls("routine a: push 1 wait jump a routine push 3 soft end", () => {
+    expect run_command("play rolls --steps 5") == CommandResult {
+      exit_code: 1,
+      stdout: "routine 1\n  wait(1)\n  wait(1)\nroutine 2\n  soft(3)\n",
+      stderr: "pianola: routine 1: still playing after 5 steps\n",
+    }
+  })
+}
+
+test "a refused routine doesn't stop the others" with scenarios {
+  with_rolls("routine a: push 1 jump a routine push 1 soft end", () => {
+    expect run_command("play rolls") == CommandResult {
+      exit_code: 1,
+      stdout: "routine 2\n  soft(1)\n",
+      stderr: "pianola: routine 1: refused: paths reach byte 0 with stack depths of both 0 and 1\n",
+    }
+  })
+}
+
+// check
+
 test "check counts the routines that end apart from those that were stopped" with scenarios {
   with_rolls("routine beat soft end routine end routine a: beat soft jump a", () => {
     expect run_command("check rolls --steps 50")
@@ -50,16 +110,15 @@ test "check counts the routines that end apart from those that were stopped" wit
   })
 }
 
-// The command `check`, with a decompiler that gets one of the piano's commands wrong.
-fn check_with_a_slip() -> u8 {
-  playing = cli.read<Playing>("check") catch e { return cli.report(e) }
-  problems = check(io.read("rolls"), playing, (verified, number) => {
-    decompiler.decompile(verified, number).replace("sustain(", "soft(")
-  }) catch _ {
-    return 2
-  }
-
-  problems.exit_code()
+test "check still counts the other routines when one is refused" with scenarios {
+  source = "routine lever swell end routine a: push 1 wait jump a routine a: push 1 jump a"
+  with_rolls("{source} routine end", () => {
+    expect run_command("check rolls --steps 50 --pianist 7") == CommandResult {
+      exit_code: 1,
+      stdout: "the same to the end: 2\nthe same for 50 steps: 1\n",
+      stderr: "pianola: routine 3: refused: paths reach byte 0 with stack depths of both 0 and 1\n",
+    }
+  })
 }
 
 test "check reports each routine whose pseudocode differs, and doesn't count it" with scenarios {
@@ -94,31 +153,7 @@ test "a routine gets a million steps by default" with scenarios {
   })
 }
 
-test "of the generated routines, every fourth may be tangled" {
-  for index, code in archive.unpack(generate(Generating { routines: 8, size: 2000 })) {
-    expect pseudocode_of(code).contains("goto") == (index % 4 == 3)
-  }
-}
-
-test "play says when it stops a routine that hasn't ended" with scenarios {
-  with_rolls("routine a: push 1 wait jump a", () => {
-    expect run_command("play rolls --steps 5") == CommandResult {
-      exit_code: 1,
-      stdout: "routine 1\n  wait(1)\n  wait(1)\n",
-      stderr: "pianola: routine 1: still playing after 5 steps\n",
-    }
-  })
-}
-
-test "a refused routine doesn't stop the others" with scenarios {
-  with_rolls("routine a: push 1 jump a routine push 1 soft end", () => {
-    expect run_command("play rolls") == CommandResult {
-      exit_code: 1,
-      stdout: "routine 2\n  soft(1)\n",
-      stderr: "pianola: routine 1: refused: paths reach byte 0 with stack depths of both 0 and 1\n",
-    }
-  })
-}
+// --routine
 
 test "--routine handles and reports one routine, under its own number" with scenarios {
   with_rolls(
@@ -154,6 +189,34 @@ test "in pseudocode, --routine goes by the numbers that are written" with scenar
   })
 }
 
+// assemble and generate
+
+test "assemble prints an archive, and allows spellings that pseudocode doesn't" with scenarios {
+  with_no_files(() => {
+    source = "routine  # counts down\n  push 2 store v01\nloop:\n"
+      + "  load v1 wait load v1 push 1 sub dup store v1 jump_unless_zero loop\n  end\n"
+    expected = archive.pack([
+      [0x08, 2, 0x0b, 1, 0x0a, 1, 0x66, 0x0a, 1, 0x08, 1, 0x31, 0x10, 0x0b, 1, 0x03, 4, 0, 0, 0, 0],
+    ])
+
+    expect run_command("assemble -", input: source) == printing(expected)
+  })
+}
+
+test "of the generated routines, every fourth may be tangled" {
+  for index, code in archive.unpack(generate(Generating { routines: 8, size: 2000 })) {
+    expect pseudocode_of(code).contains("goto") == (index % 4 == 3)
+  }
+}
+
+test "generate can make an archive of no routines" with scenarios {
+  with_no_files(() => {
+    expect run_command("generate --routines 0") == printing(concat(["ROLL", [0, 0, 0, 0]]))
+  })
+}
+
+// Input and output that fail
+
 test "input that can't be used" with scenarios {
   with_rolls("routine end", () => {
     expect run_command("play x")
@@ -174,55 +237,5 @@ test "a reader that goes away ends the tool with 141" with scenarios {
     process = start_command("play rolls")
     process.close_output()
     expect process.wait_for_exit(1m) == 141
-  })
-}
-
-test "assemble prints an archive, and allows spellings that pseudocode doesn't" with scenarios {
-  with_no_files(() => {
-    source = "routine  # counts down\n  push 2 store v01\nloop:\n"
-      + "  load v1 wait load v1 push 1 sub dup store v1 jump_unless_zero loop\n  end\n"
-    expected = archive.pack([
-      [0x08, 2, 0x0b, 1, 0x0a, 1, 0x66, 0x0a, 1, 0x08, 1, 0x31, 0x10, 0x0b, 1, 0x03, 4, 0, 0, 0, 0],
-    ])
-
-    expect run_command("assemble -", input: source) == printing(expected)
-  })
-}
-
-test "check still counts the other routines when one is refused" with scenarios {
-  source = "routine lever swell end routine a: push 1 wait jump a routine a: push 1 jump a"
-  with_rolls("{source} routine end", () => {
-    expect run_command("check rolls --steps 50 --pianist 7") == CommandResult {
-      exit_code: 1,
-      stdout: "the same to the end: 2\nthe same for 50 steps: 1\n",
-      stderr: "pianola: routine 3: refused: paths reach byte 0 with stack depths of both 0 and 1\n",
-    }
-  })
-}
-
-test "decompile saves a value before its variable or its sensor changes" with scenarios {
-  with_no_files(() => {
-    source = "routine push 7 store v0 load v0 push 5 store v0 load v0 fade end "
-      + "routine loudness push 9 swell swell end"
-    expect run_command("decompile -", input: archive_of(source)) == CommandResult {
-      stdout: "routine 1 \{\n  v0 = 7\n  t1 = v0\n  v0 = 5\n  fade(t1, v0)\n}\n\n"
-        + "routine 2 \{\n  t1 = loudness()\n  swell(9)\n  swell(t1)\n}\n",
-    }
-  })
-}
-
-test "a routine that's stopped doesn't stop the others" with scenarios {
-  with_rolls("routine a: push 1 wait jump a routine push 3 soft end", () => {
-    expect run_command("play rolls --steps 5") == CommandResult {
-      exit_code: 1,
-      stdout: "routine 1\n  wait(1)\n  wait(1)\nroutine 2\n  soft(3)\n",
-      stderr: "pianola: routine 1: still playing after 5 steps\n",
-    }
-  })
-}
-
-test "generate can make an archive of no routines" with scenarios {
-  with_no_files(() => {
-    expect run_command("generate --routines 0") == printing(concat(["ROLL", [0, 0, 0, 0]]))
   })
 }
