@@ -5,11 +5,18 @@
 import ./dominance { Dominance }
 import ./flow { Flow }
 
+// A way out from a loop's first or last block makes it a `while` or a `do`. That reads well, but
+// not if it has to hold the rest of the routine, so it's only worth holding this many more blocks.
+const worth_of_a_loop_test = 4
+
 pub fn is_header(dominance: Dominance, block: Size) -> Bool {
   dominance.count_edges(block, block) > 0
 }
 
-fn members_of(dominance: Dominance, header: Size) -> Set<Size> {
+// One loop's blocks. The header is one of its members.
+type Body { flow: read Flow, dominance: read Dominance, header: Size, members: Set<Size> }
+
+fn Body.new(flow: Flow, dominance: Dominance, header: Size) -> Body {
   var members = Set.of([header])
   var unvisited = dominance.predecessors(header).filter(from => dominance.dominates(header, from))
   while unvisited.pop() is some(block) {
@@ -18,68 +25,122 @@ fn members_of(dominance: Dominance, header: Size) -> Set<Size> {
     unvisited.extend(dominance.predecessors(block))
   }
 
-  members
+  Body { flow, dominance, header, members }
 }
 
-// Whether a loop only goes round by this block, which does nothing but test, and some path skips to
-// it past a place where others meet. That takes a `continue` in a `do`.
-fn is_skipped_to(
-  test: Size,
-  flow: Flow,
-  dominance: Dominance,
-  header: Size,
-  members: Set<Size>,
-) -> Bool {
-  dominance.count_edges(header, header) == 1
-    and flow.blocks[test].statements.is_empty()
-    and members.any(member => dominance.children(member).any(join => {
-      join != test
-        and members.has(join)
-        and dominance.count_entries(join) > 1
-        and dominance.count_edges(member, test) > dominance.count_edges(join, test)
-    }))
+// Whether a block has code that's only reached through this loop.
+fn Body.owns(self, block: Size) -> Bool {
+  block != @flow.finish() and @dominance.dominates(@header, block)
+}
+
+// Whether a block has code that can be reached without this loop. The finish has no code.
+fn Body.shares(self, block: Size) -> Bool {
+  block != @flow.finish() and not @dominance.dominates(@header, block)
+}
+
+fn Body.for_each_outer_target(self, member: Size, visit: fn(Size)) {
+  @flow.blocks[member].exit.for_each_target(target => if not @members.has(target) { visit(target) })
 }
 
 // A block that a loop's `break` might go to.
 data WayOut {
-  arrivals: Int = 0,        // How many ways there are from the loop to it.
-  leads_on: Bool = false,   // Whether it leads to code that's outside the header's region.
-  is_tested: Bool = false,  // Whether the loop's first or last block goes straight to it.
-  ends_do: Bool = false,    // Whether it's the way out of a test that's skipped to.
+  arrivals: Int = 0,       // How many ways there are from the loop to it, unless it's the finish.
+  leads_on: Bool = false,  // Whether it's code that the loop shares, or leads to some.
 }
 
-fn ways_out(
-  flow: Flow,
-  dominance: Dominance,
-  header: Size,
-  members: Set<Size>,
-) -> Map<Size, WayOut> {
+// Their order settles any tie in `best_way`, so changing it changes the pseudocode.
+fn Body.ways_out(self) -> Map<Size, WayOut> {
   var ways = Map<Size, WayOut>()
-  for member in members {
-    var is_last = false
-    flow.blocks[member].exit.for_each_target(target => is_last |= target == header)
-    flow.blocks[member].exit.for_each_target(target => if not members.has(target) {
-      edit way = ways.get_or_insert(target, WayOut {})
-      way.is_tested |= is_last or member == header
-      way.ends_do |= is_last and is_skipped_to(member, flow, dominance, header, members)
-      if target != flow.finish() and not dominance.dominates(header, target) {
-        way.arrivals += 1
-        way.leads_on = true
-      }
-    })
-
-    for child in dominance.children(member) {
-      if members.has(child) or child == flow.finish() { continue }
-      ways.get_or_insert(child, WayOut {}).arrivals = dominance.count_entries(child)
-      beyond = dominance.furthest_exit(child) else continue
-      if dominance.dominates(header, beyond) { continue }
-      ways[child].leads_on = true
-      ways.get_or_insert(beyond, WayOut {}).arrivals += 1
-      ways[beyond].leads_on = true
+  for member in @members {
+    @for_each_outer_target(member, target => @note_arrival(target, edit ways))
+    for child in @dominance.children(member) {
+      if not @members.has(child) and @owns(child) { @note_owned_way(child, edit ways) }
     }
   }
 
   ways
+}
+
+// Arrivals at a block that the loop owns are left for `note_owned_way` to count.
+fn Body.note_arrival(self, block: Size, edit ways: Map<Size, WayOut>) {
+  edit way = ways.get_or_insert(block, WayOut {})
+  if @shares(block) { way = WayOut { arrivals: way.arrivals + 1, leads_on: true } }
+}
+
+// This block's region could be written inside the loop, so where that leads is a way out too.
+fn Body.note_owned_way(self, block: Size, edit ways: Map<Size, WayOut>) {
+  ways[block] = WayOut { arrivals: @dominance.count_entries(block) }
+  if @dominance.furthest_exit(block) is some(beyond) and @shares(beyond) {
+    ways[block].leads_on = true
+    @note_arrival(beyond, edit ways)
+  }
+}
+
+// Each preference only chooses among the ways that the earlier ones have left.
+fn Body.best_way(self, ways: Map<Size, WayOut>) -> Size? {
+  // If all that goes on from here goes to one place, and by several ways, they each need a `break`.
+  if @dominance.only_exit(@header) is some(block) and ways[block].arrivals > 1 { return block }
+
+  var blocks = ways.keys()
+  if blocks.size <= 1 { return blocks.first() }
+
+  // Code that only returns can stay inside the loop, with no `goto`.
+  prefer(edit blocks, block => ways[block].leads_on)
+
+  // Of the places where paths meet, a compiler puts the loop's end last.
+  var joins = blocks.filter(block => ways[block].arrivals > 1)
+  prefer(edit joins, block => @owns(block))
+  if joins.max_by(block => @flow.blocks[block].offset) is some(last) { return last }
+
+  if @end_of_do() is some(end) and blocks.has(end) { return end }
+
+  // The loop has to hold whatever it owns of the other ways, so the largest goes after it.
+  prefer(edit blocks, block => @owns(block) and ways[block].leads_on)
+  tested = @tested_ways()
+  blocks.max_by(block => {
+    size = if @owns(block) { @dominance.region_size(block) } else { 0 }
+    size + if tested.has(block) { worth_of_a_loop_test } else { 0 }
+  })
+}
+
+// Keeps just the blocks that are preferred, if any is.
+fn prefer(edit blocks: List<Size>, is_preferred: fn(Size) -> Bool) {
+  if blocks.any(is_preferred) { blocks.retain(is_preferred) }
+}
+
+// The members that go back to the header.
+fn Body.last_blocks(self) -> List<Size> {
+  @dominance.predecessors(@header).filter(from => @dominance.dominates(@header, from))
+}
+
+// The ways out that the loop's first block, or one of its last, goes straight to.
+fn Body.tested_ways(self) -> Set<Size> {
+  var tested = Set<Size>()
+  for member in @last_blocks() + [@header] {
+    @for_each_outer_target(member, target => tested.add(target))
+  }
+
+  tested
+}
+
+// If the loop has to be a `do`, returns the way out of its test. That's so if it only goes round by
+// one block, which does nothing but test, and which some path has to get to by a `continue`.
+fn Body.end_of_do(self) -> Size? {
+  [test] = @last_blocks() else return none
+  :branch(_, if_true, if_false) = @flow.blocks[test].exit else return none
+  end = if if_true == @header { if_false } else { if_true }
+  if @members.has(end) or not @flow.blocks[test].statements.is_empty() { return none }
+  if @is_skipped_to(test) { end } else { none }
+}
+
+// Whether some path skips to this block, past a place where others meet.
+fn Body.is_skipped_to(self, test: Size) -> Bool {
+  @members.any(member => @dominance.children(member).any(join => {
+    join != test
+      and @members.has(join)
+      and @dominance.count_entries(join) > 1
+      and @dominance.count_edges(member, test) > @dominance.count_edges(join, test)
+  }))
 }
 
 // The `break` targets that have been chosen so far, by their loops' headers.
@@ -92,14 +153,14 @@ pub fn Breaks.new(flow: Flow, dominance: Dominance) -> Breaks { Breaks { flow, d
 // `levels` is how many more loops can be written inside this one.
 pub fn Breaks.target(edit self, header: Size, levels: Int) -> Size? {
   if @chosen.get(header) is some(known) { return known }
-  members = members_of(@dominance, header)
-  var ways = ways_out(@flow, @dominance, header, members)
+  body = Body(@flow, @dominance, header)
+  var ways = body.ways_out()
 
   // A `break` can't leave two loops, and code that only returns can stay where it is.
-  enclosed = @enclosed_ways(header, members, levels)
+  enclosed = @enclosed_ways(header, body.members, levels)
   ways.retain((block, way) => way.leads_on or not enclosed.has(block))
 
-  target = best_of(ways, @flow, @dominance, header)
+  target = body.best_way(ways)
   @chosen[header] = target
   target
 }
@@ -130,26 +191,4 @@ fn Breaks.enclosed_ways(edit self, header: Size, members: Set<Size>, levels: Int
   }
 
   enclosed
-}
-
-fn best_of(ways: Map<Size, WayOut>, flow: Flow, dominance: Dominance, header: Size) -> Size? {
-  // If all that goes on from here goes to one place, and by several ways, they each need a `break`.
-  if dominance.only_exit(header) is some(block) and ways[block].arrivals > 1 { return block }
-
-  best = try ways.entry_list().max_by(entry => {
-    (block, way) = (entry.key, entry.value)
-    is_own = block != flow.finish() and dominance.dominates(header, block)
-    if way.arrivals > 1 {
-      // Of the places where paths meet, a compiler puts the loop's end last.
-      (way.leads_on, true, is_own, Int(flow.blocks[block].offset))
-    } else if way.ends_do {
-      (way.leads_on, false, true, Int.max_value())
-    } else {
-      // A `while` reads well, but not if it has to hold the rest of the routine.
-      size = if is_own { dominance.region_size(block) } else { 0 }
-      (way.leads_on, false, is_own and way.leads_on, size + if way.is_tested { 4 } else { 0 })
-    }
-  })
-
-  best.key
 }

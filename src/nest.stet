@@ -14,6 +14,11 @@ import ./pseudocode { Arm, Node, Pseudocode }
 // would make the output quadratic.
 const max_nesting = 32
 
+// A ladder's arms leave early only if the rest has over `early_exit_ratio` times as many blocks as
+// the ladder, and `early_exit_margin` more. A shorter rest reads better as an `else`.
+const early_exit_ratio = 4
+const early_exit_margin = 4
+
 // The blocks that `continue` and `break` go to.
 data Loop { header: Size, out: Size? }
 
@@ -192,7 +197,7 @@ fn Nester.early_exits(self, first: Branch, scope: Scope) -> List<Branch>? {
 
   rest = @weight(last.if_false)
   ladder = @weight(first.if_true) + @weight(first.if_false) - rest
-  if rest > 4 + 4 * ladder { exits } else { none }
+  if rest > early_exit_ratio * ladder + early_exit_margin { exits } else { none }
 }
 
 // Returns an `if` whose one arm never runs off its end.
