@@ -1,80 +1,105 @@
 // A flow's dominator tree. Block a dominates b if every path from the entry to b goes through a.
 // A block's region is all that it dominates, including itself.
+import graph { Dominators, Graph }
 import ./flow { Flow }
 
-// An edge to `target`. The lower its `reach`, the more of the regions around it it leaves.
-data Exit { target: Size, reach: Int }
+// An edge to `target`. It stays in the region of the block at position `within`, and leaves all the
+// smaller ones around its source. If it goes back, that block is its target, and if it goes
+// forward, it's its target's parent.
+data Edge { target: Size, within: Size, is_forward: Bool }
 
-data Entry {
+// Of two regions around one block, the outer has the lower position. Within the same one, an edge
+// back to its top goes further out than an edge to one of its children.
+fn Edge.goes_further_than(self, other: Edge) -> Bool {
+  (@within, @is_forward) < (other.within, other.is_forward)
+}
+
+// What's known of one block and its region.
+data TreeNode {
   position: Size = 0,  // In the tree's preorder, so a region has consecutive positions.
   region_size: Size = 1,
   children: List<Size> = [],      // In reverse postorder, so edges between them mostly go forward.
   predecessors: List<Size> = [],  // In order of position.
-  furthest_exit: Exit? = none,
+  furthest_exit: Edge? = none,
   exit_count: Int = 0,  // The edges that leave the region, apart from those to the finish.
 }
 
 // Blocks that no path reaches are in no region, and mustn't be asked about.
-pub type Dominance { blocks: List<Entry> }
+pub type Dominance { blocks: List<TreeNode> }
 
 pub fn Dominance.new(flow: Flow) -> Dominance {
   edges = flow.graph()
   tree = edges.dominators(0)
-  order = edges.postorder([0])
-  var blocks = List.filled(flow.blocks.size, Entry {})
-  for block in reverse order {
-    if tree.immediate_dominator(block) is some(parent) { blocks[parent].children.push(block) }
-  }
+  postorder = edges.postorder([0])  // In this, a block comes before its dominators.
 
-  // In postorder, a block comes before its dominators.
-  for block in order {
-    if tree.immediate_dominator(block) is some(parent) {
-      blocks[parent].region_size += blocks[block].region_size
-    }
-  }
-
-  var unvisited: List<Size> = [0], position: Size = 0
-  while unvisited.pop() is some(block) {
-    blocks[block].position = position
-    position += 1
-    for target in edges.successors(block) { blocks[target].predecessors.push(block) }
-    unvisited.extend(blocks[block].children)
-  }
-
-  var dominance = Dominance { blocks }
-  for block in order {
+  var dominance = Dominance { blocks: List.filled(flow.blocks.size, TreeNode {}) }
+  dominance.link_children(tree, postorder)
+  dominance.measure_regions(tree, postorder)
+  dominance.number_blocks(edges)
+  for block in postorder {
     for target in edges.successors(block) {
-      if target == flow.finish() { continue }
-
-      // The edge stays in the region of `within`, and leaves all the smaller ones.
-      is_backward = dominance.dominates(target, block)
-      within = if is_backward {
-        target
-      } else {
-        tree.immediate_dominator(target) else panic("only the entry has none")
-      }
-
-      reach = 2 * dominance.blocks[within].position + Int(not is_backward)
-      dominance.note_exit(block, Exit { target, reach })
-
-      // Summed over a region, these two cancel just if the edge stays inside it.
-      dominance.blocks[block].exit_count += 1
-      dominance.blocks[within].exit_count -= 1
+      if target != flow.finish() { dominance.add_edge(tree, block, target) }
     }
 
-    for child in copy dominance.children(block) {
-      if dominance.blocks[child].furthest_exit is some(exit) { dominance.note_exit(block, exit) }
-      dominance.blocks[block].exit_count += dominance.blocks[child].exit_count
-    }
+    dominance.add_exits_of_children(block)
   }
 
   dominance
 }
 
-fn Dominance.note_exit(edit self, block: Size, exit: Exit) {
-  if @dominates(block, exit.target) { return }
-  if @blocks[block].furthest_exit is some(known) and known.reach <= exit.reach { return }
-  @blocks[block].furthest_exit = exit
+fn Dominance.link_children(edit self, tree: Dominators, postorder: [u32]) {
+  for block in reverse postorder {
+    if tree.immediate_dominator(block) is some(parent) { @blocks[parent].children.push(block) }
+  }
+}
+
+fn Dominance.measure_regions(edit self, tree: Dominators, postorder: [u32]) {
+  for block in postorder {
+    if tree.immediate_dominator(block) is some(parent) {
+      @blocks[parent].region_size += @blocks[block].region_size
+    }
+  }
+}
+
+// Gives each block its position. Predecessors are listed on the way, which puts them in that order.
+fn Dominance.number_blocks(edit self, edges: Graph) {
+  var unvisited: List<Size> = [0], position: Size = 0
+  while unvisited.pop() is some(block) {
+    @blocks[block].position = position
+    position += 1
+    for target in edges.successors(block) { @blocks[target].predecessors.push(block) }
+    unvisited.extend(@blocks[block].children)
+  }
+}
+
+fn Dominance.add_edge(edit self, tree: Dominators, source: Size, target: u32) {
+  is_forward = not @dominates(target, source)
+  top = if is_forward {
+    tree.immediate_dominator(target) else panic("only the entry has none")
+  } else {
+    target
+  }
+
+  @note_exit(source, Edge { target, within: @blocks[top].position, is_forward })
+
+  // Summed over a region, these two cancel just if the edge stays inside it.
+  @blocks[source].exit_count += 1
+  @blocks[top].exit_count -= 1
+}
+
+fn Dominance.add_exits_of_children(edit self, block: Size) {
+  for index in 0..@children(block).size {
+    child = @children(block)[index]
+    if @blocks[child].furthest_exit is some(edge) { @note_exit(block, edge) }
+    @blocks[block].exit_count += @blocks[child].exit_count
+  }
+}
+
+// Of the edges that leave a region, this keeps the first that goes furthest.
+fn Dominance.note_exit(edit self, block: Size, edge: Edge) {
+  if @dominates(block, edge.target) { return }
+  if @blocks[block].furthest_exit is some(known) and not edge.goes_further_than(known) { return }
+  @blocks[block].furthest_exit = edge
 }
 
 // Of the blocks that a region leads to, apart from the finish, returns the one that's furthest out.
