@@ -35,6 +35,19 @@ pub fn Exit.for_each_target(self, visit: fn(Size)) {
   }
 }
 
+// An exit that's known to be a branch.
+pub data Branch { condition: Condition, if_true: Size, if_false: Size }
+
+pub fn Exit.as_branch(self) -> Branch? {
+  :branch(condition, if_true, if_false) = self else return none
+  Branch { condition, if_true, if_false }
+}
+
+// The same branch, with the opposite condition.
+pub fn Branch.flipped(self) -> Branch {
+  Branch { condition: @condition.negated(), if_true: @if_false, if_false: @if_true }
+}
+
 spec fn has_edges_of(edges: graph.Graph, blocks: [Block], count: Int) -> Bool {
   count <= blocks.size and every from in 0..count {
     every to: u32 {

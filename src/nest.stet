@@ -4,9 +4,8 @@
 // meet goes after the construct of its immediate dominator. An edge is then left implicit only if
 // its target comes next anyway, and otherwise it's written out, as a `goto` if nothing better fits.
 // So the choices made here can make the pseudocode harder to read, but can't change what it does.
-import ./condition { Condition }
 import ./dominance { Dominance }
-import ./flow { Flow }
+import ./flow { Branch, Flow }
 import ./loops
 import ./pseudocode { Arm, Node, Pseudocode }
 
@@ -32,12 +31,6 @@ type Sequence { scope: Scope, nodes: List<Node> = [], pending: List<Size> = [] }
 
 // The scope of the node that's being written.
 fn Sequence.here(self) -> Scope { Scope { ..@scope, next: @pending.last() else @scope.next } }
-
-data Branch { condition: Condition, if_true: Size, if_false: Size }
-
-fn Branch.flipped(self) -> Branch {
-  Branch { condition: @condition.negated(), if_true: @if_false, if_false: @if_true }
-}
 
 type Nester {
   flow: read Flow,
@@ -134,10 +127,7 @@ fn Nester.write_block(edit self, block: Size, edit sequence: Sequence) {
   if @branch_of(block) is some(branch) { @write_branch(branch, edit sequence) }
 }
 
-fn Nester.branch_of(self, block: Size) -> Branch? {
-  :branch(condition, if_true, if_false) = @flow.blocks[block].exit else return none
-  Branch { condition, if_true, if_false }
-}
+fn Nester.branch_of(self, block: Size) -> Branch? { @flow.blocks[block].exit.as_branch() }
 
 // The number of blocks that would be written in an arm that goes to `target`.
 fn Nester.weight(self, target: Size) -> Int {

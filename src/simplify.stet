@@ -7,7 +7,7 @@ import ./condition { Condition }
 import ./course {
   Progress, Source, are_closed, count_edges, gets_to_any_like, whole_flow_plays_alike,
 }
-import ./flow { Block, Exit, Flow }
+import ./flow { Block, Branch, Exit, Flow }
 import ./meaning { Count, State, plays_alike }
 import ./temporaries {
   are_unshared, is_set_by, is_tested_by, naming_does_no_harm, only_name_values,
@@ -89,35 +89,30 @@ fn skip_empty_blocks(edit flow: Flow) {
   for edit block in flow.blocks { shortcuts.redirect(edit block.exit) }
 }
 
-// A branch, with the condition under which it goes to `to`.
-data Fork { condition: Condition, to: Size, otherwise: Size }
-
-fn fork_to(exit: Exit, to: Size) -> Fork? {
+// If the exit is a branch that can go to `to`, returns it with that as its true way.
+fn branch_to(exit: Exit, to: Size) -> Branch? {
   :branch(condition, if_true, if_false) = exit else return none
-  if if_true == to { return Fork { condition, to, otherwise: if_false } }
-  if if_false == to {
-    return Fork { condition: condition.negated(), to, otherwise: if_true }
-  }
-
+  if if_true == to { return Branch { condition, if_true, if_false } }
+  if if_false == to { return Branch { condition, if_true, if_false }.flipped() }
   none
 }
 
 // If `inner` does nothing but name values and branch, and one of its ways is where `outer` goes
 // when it doesn't go to `inner`, returns one branch that does the work of both.
-fn join(blocks: [Block], outer: Size, inner: Size) -> Fork? {
-  claim if result is some(fork) and count_edges(blocks[outer].exit, inner) == 1 {
-    fork.joins(blocks[outer], inner, blocks[inner])
+fn join(blocks: [Block], outer: Size, inner: Size) -> Branch? {
+  claim if result is some(branch) and count_edges(blocks[outer].exit, inner) == 1 {
+    joins(branch, blocks[outer], inner, blocks[inner])
   }
 
   if not blocks[inner].statements.all(statement => statement is :assign(:temporary(_), _)) {
     return none
   }
 
-  first = try fork_to(blocks[outer].exit, inner)
-  second = try fork_to(blocks[inner].exit, first.otherwise)
+  first = try branch_to(blocks[outer].exit, inner)
+  second = try branch_to(blocks[inner].exit, first.if_false)
   condition = Condition.both(first.condition, second.condition.negated())
   if condition.count_comparisons() > max_comparisons { return none }
-  Fork { condition, to: second.otherwise, otherwise: first.otherwise }
+  Branch { condition, if_true: second.if_false, if_false: first.if_false }
 }
 
 fn join_conditions(edit flow: Flow) {
@@ -161,21 +156,21 @@ fn join_conditions(edit flow: Flow) {
         if entries[inner] == 1 { join(flow.blocks, outer, inner) } else { none }
       })
 
-      fork = joined.first() else break
-      inner = if fork.otherwise == if_true { if_false } else { if_true }
+      branch = joined.first() else break
+      inner = if branch.if_false == if_true { if_false } else { if_true }
       proof one_entry_is_the_only_one(exits, outer, if_true)
       proof one_entry_is_the_only_one(exits, outer, if_false)
-      prove entries[inner] == 1 and fork.joins(flow.blocks[outer], inner, flow.blocks[inner])
+      prove entries[inner] == 1 and joins(branch, flow.blocks[outer], inner, flow.blocks[inner])
       spec earlier = flow.blocks
-      absorb(edit flow.blocks, outer, inner, fork)
-      entries[fork.otherwise] -= 1
+      absorb(edit flow.blocks, outer, inner, branch)
+      entries[branch.if_false] -= 1
       proof if inner != outer {
         joining_keeps_course(flow.source, earlier, outer, inner, flow.blocks[outer])
       }
 
-      proof replacing_an_exit(exits, outer, fork.exit())
-      proof replacing_an_exit(exits.with_item_at(outer, fork.exit()), inner, :finish)
-      spec exits = exits.with_item_at(outer, fork.exit()).with_item_at(inner, :finish)
+      proof replacing_an_exit(exits, outer, exit_of(branch))
+      proof replacing_an_exit(exits.with_item_at(outer, exit_of(branch)), inner, :finish)
+      spec exits = exits.with_item_at(outer, exit_of(branch)).with_item_at(inner, :finish)
       spec is_live = is_live.with_item_at(inner, false)
     }
   }
@@ -190,16 +185,16 @@ fn join_conditions(edit flow: Flow) {
 }
 
 // Has `outer` do the work of both blocks, and leaves `inner` empty, with no way out.
-fn absorb(edit blocks: [Block], outer: Size, inner: Size, fork: Fork) {
+fn absorb(edit blocks: [Block], outer: Size, inner: Size, branch: Branch) {
   proved require outer < blocks.size and inner < blocks.size and are_unshared(blocks)
-  proved require fork.joins(blocks[outer], inner, blocks[inner])
+  proved require joins(branch, blocks[outer], inner, blocks[inner])
   claim are_unshared(blocks) and blocks[inner].exit is :finish
   claim every other in 0..blocks.size {
     other == outer or other == inner or identical(blocks[other], (old blocks)[other])
   }
 
   claim if outer != inner {
-    identical(blocks[outer].exit, fork.exit())
+    identical(blocks[outer].exit, exit_of(branch))
       and identical(
         blocks[outer].statements,
         (old blocks)[outer].statements + (old blocks)[inner].statements,
@@ -209,6 +204,6 @@ fn absorb(edit blocks: [Block], outer: Size, inner: Size, fork: Fork) {
   // Naming a value has no effect, so it does no harm to do it before the first test.
   names = blocks[inner].statements.take()
   blocks[outer].statements.append(names)
-  blocks[outer].exit = :branch(fork.condition, fork.to, fork.otherwise)
+  blocks[outer].exit = :branch(branch.condition, branch.if_true, branch.if_false)
   blocks[inner].exit = :finish
 }

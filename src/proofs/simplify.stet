@@ -43,7 +43,9 @@ proof fn empty_block_can_be_skipped(source: Source, block: Block, number: Size, 
   claim can_skip(source, number, target)
 }
 
-spec fn Fork.exit(self) -> Exit { :branch(@condition, @to, @otherwise) }
+spec fn exit_of(branch: Branch) -> Exit {
+  :branch(branch.condition, branch.if_true, branch.if_false)
+}
 
 // `joined` goes where `first` does, or if that's to `inner`, on to where `second` does.
 spec fn does_both(joined: Exit, first: Exit, inner: Size, second: Exit) -> Bool {
@@ -60,15 +62,17 @@ spec fn does_both(joined: Exit, first: Exit, inner: Size, second: Exit) -> Bool 
     }
 }
 
-// Whether the fork can stand for both blocks' exits. It has the same edges as the inner one.
-spec fn Fork.joins(self, outer: Block, number: Size, inner: Block) -> Bool {
+// Whether the branch can stand for both blocks' exits. It has the same edges as the inner one.
+spec fn joins(branch: Branch, outer: Block, number: Size, inner: Block) -> Bool {
   only_name_values(inner.statements)
-    and does_both(@exit(), outer.exit, number, inner.exit)
-    and @otherwise != number
+    and does_both(exit_of(branch), outer.exit, number, inner.exit)
+    and branch.if_false != number
     and count_edges(outer.exit, number) == 1
-    and count_edges(outer.exit, @otherwise) == 1
-    and count_edges(inner.exit, @otherwise) >= 1
-    and every to: Size { count_edges(@exit(), to) == count_edges(inner.exit, to) }
+    and count_edges(outer.exit, branch.if_false) == 1
+    and count_edges(inner.exit, branch.if_false) >= 1
+    and every to: Size {
+      count_edges(exit_of(branch), to) == count_edges(inner.exit, to)
+    }
 }
 
 proof fn after_both(state: State, first: [Statement], second: [Statement]) {
