@@ -53,7 +53,7 @@ starts at 0. One that's read has to be set somewhere in its routine, unless it's
 `v255`.
 
 A label is a word of lower-case letters, digits and underscores, and then a colon, as in `top:`. It
-can't be a word that starts a statement: `if`, `while`, `do`, `loop`, `break`, `continue`, `return`
+can't be a keyword that starts a statement: `if`, `while`, `do`, `loop`, `break`, `continue`, `return`
 or `goto`. Avoid `and`, `or` and `else` too, which are refused wherever they could carry on the
 statement before them.
 

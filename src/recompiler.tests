@@ -96,7 +96,7 @@ test "a numbered name is never the mistake, but what follows it may be" {
   expect mistake_in("soft(x1(3))") == "2:6: expected a value"
 }
 
-test "a label can't be a word that starts a statement" {
+test "a label can't be a keyword that starts a statement" {
   expect mistake_in(`loop: wait(1) if beat() < 3 { goto loop }`) == "2:5: expected `\{`"
   word = each("if", "while", "do", "loop", "break", "continue", "return", "goto")
   expect mistake_in("loop \{ {word}: wait(1) }").contains("expected")
